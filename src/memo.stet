@@ -1,0 +1,104 @@
+// The page: twelve sentences, each with a verb and a noun that can wear.
+import random
+import ./stores { Stores }
+import ./vocabulary { Department, Reading, Sense }
+import ./word { Word, blotted, can_be_misread, damaged_copies, Damage }
+
+pub type Part = verb | noun
+
+// Where a word stands on the page.
+pub data Place { department: Department, part: Part }
+
+pub const places: List<Place> =
+  Department.all.flat_map(department => { Part.all.map(part => Place { department, part }) })
+
+fn Place.index(self) -> Int { Int(@department) * 2 + Int(@part) }
+
+pub fn Place.spelling(self, sense: Sense) -> Str {
+  match @part {
+    :verb => @department.verbs[sense].name
+    :noun => @department.nouns[sense].name
+  }
+}
+
+// The words that this one can be misread as.
+pub fn Place.look_alikes(self, sense: Sense) -> List<Sense> {
+  var found = List<Sense>()
+  for other in 0..4 {
+    if can_be_misread(@spelling(sense), @spelling(other)) { found.push(other) }
+  }
+
+  found
+}
+
+pub data Memo { words: [Word; 24] = [Word {}; 24] }
+
+pub fn Memo.word(self, place: Place) -> Word { @words[place.index()] }
+
+pub fn Memo.with_word(self, place: Place, word: Word) -> Memo {
+  var changed = self
+  changed.words[place.index()] = word
+  changed
+}
+
+pub fn Memo.spelling(self, place: Place) -> Str { place.spelling(@word(place).sense) }
+
+// The clerks' best reading of a sentence.
+pub fn Memo.reading(self, department: Department) -> Reading {
+  verb = @word(Place { department, part: :verb })
+  noun = @word(Place { department, part: :noun })
+  department.reading(verb.sense, noun.sense)
+}
+
+// What a season of obeying the whole page does.
+pub fn Memo.effect(self) -> Stores {
+  var total = Stores {}
+  for department in Department.all { total = total.plus(@reading(department).effect()) }
+  total
+}
+
+// A word as it looks on the page.
+pub fn Memo.printed_word(self, place: Place) -> Text {
+  damage = @word(place).damage else return @spelling(place)
+  blotted(@spelling(place), place.spelling(damage.toward), damage.wear)
+}
+
+pub fn Memo.printed_sentence(self, department: Department) -> Text {
+  verb = @printed_word(Place { department, part: :verb })
+  noun = @printed_word(Place { department, part: :noun })
+  @reading(department).sentence_with(verb, noun)
+}
+
+// On average, the copier smudges a clean word once in this many copies.
+const copies_per_smudge = 16
+
+// It draws the same numbers whatever the word is, so that rescuing one word doesn't change the luck
+// of the others.
+fn roll_smudge(place: Place, word: Word, edit rng: random.Rng) -> Sense? {
+  is_smudged = rng.below(copies_per_smudge) == 0
+  pick = rng.below(6)  // This divides evenly among one, two or three look-alikes.
+  if not is_smudged { return none }
+  look_alikes = place.look_alikes(word.sense)
+  look_alikes[pick % look_alikes.size]
+}
+
+// The next copy, made from this one.
+pub fn Memo.copied(self, edit rng: random.Rng) -> Memo {
+  claim every index in 0..24 { changed_fairly(@words[index], result.words[index]) }
+
+  var next = self
+  for index in 0..24 {
+    word = @words[index]
+    next.words[index] = word.copied(roll_smudge(places[index], word, edit rng))
+  }
+
+  next
+}
+
+// A word keeps its meaning, unless it was worn right through toward the meaning that it now has.
+pub spec fn changed_fairly(before: Word, after: Word) -> Bool {
+  after.sense == before.sense
+    or (before.damage is some(damage)
+      and damage.wear == damaged_copies
+      and damage.toward == after.sense)
+}
