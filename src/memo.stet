@@ -95,6 +95,16 @@ pub fn Memo.copied(self, edit rng: random.Rng) -> Memo {
   next
 }
 
+// The page after some more copies, if nothing is rescued and nothing new is smudged.
+pub fn Memo.ripened(self, copies: Int) -> Memo {
+  var later = self
+  for edit word in later.words {
+    for _ in 0..copies { word = word.copied(none) }
+  }
+
+  later
+}
+
 // A word keeps its meaning, unless it was worn right through toward the meaning that it now has.
 pub spec fn changed_fairly(before: Word, after: Word) -> Bool {
   after.sense == before.sense

@@ -25,6 +25,20 @@ pub fn Stores.times(self, factor: Int) -> Stores {
   Stores { food: @food * factor, money: @money * factor, loyalty: @loyalty * factor }
 }
 
+pub fn Stores.minus(self, other: Stores) -> Stores { @plus(other.times(-1)) }
+
+pub fn Stores.at_most(self, limit: Int) -> Stores {
+  Stores { food: min(@food, limit), money: min(@money, limit), loyalty: min(@loyalty, limit) }
+}
+
+// The first store that has run out.
+pub fn Stores.exhausted(self) -> Store? {
+  if @food <= 0 { return :food }
+  if @money <= 0 { return :money }
+  if @loyalty <= 0 { return :loyalty }
+  none
+}
+
 // Describes a gain or a loss, leaving out the stores that it doesn't touch.
 pub fn Stores.describe(self) -> Text {
   touched = Store.all.filter(store => @amount(store) != 0)

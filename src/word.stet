@@ -9,6 +9,8 @@ pub type Wear = Int where 1 <= it <= damaged_copies
 // `toward` is the look-alike that the clerks will settle on if the damage runs its course.
 pub data Damage { toward: Sense, wear: Wear }
 
+pub fn Damage.copies_left(self) -> Int { damaged_copies + 1 - @wear }
+
 pub data Word { sense: Sense = founding_sense, damage: Damage? = none }
 
 pub fn Word.is_error(self) -> Bool { @sense != founding_sense }

@@ -1,0 +1,48 @@
+// One sitting at the Keeper's desk: takes the lines that are typed, and returns what to print.
+import ./manual
+import ./orders { Order }
+import ./prose { paragraph }
+import ./reign { Reign }
+import ./screen
+
+pub type Game { seed: u64, reign: Reign, has_quit: Bool = false }
+
+pub fn Game.new(seed: u64) -> Game { Game { seed, reign: Reign(seed) } }
+
+pub fn Game.is_over(self) -> Bool { @has_quit or @reign.is_over() }
+
+pub fn Game.opening(self) -> Text {
+  "THE HUNDREDTH COPY (seed {@seed})\n\n{manual.welcome}\n\n{screen.season(@reign)}"
+}
+
+pub fn Game.answer(edit self, line: Str) -> Text {
+  order = orders.parse(line) catch mistake { return paragraph(mistake.message) }
+  match order {
+    :next(seasons) => @pass_seasons(seasons)
+    :why(department) => screen.explanation(@reign, department)
+    :show_memo => screen.season(@reign)
+    :help => "{manual.help}\n"
+    :quit => {
+      @has_quit = true
+      "You lay down the brush at copy {@reign.copy_number}. The seed was {@seed}.\n"
+    }
+  }
+}
+
+fn Game.pass_seasons(edit self, seasons: Int) -> Text {
+  var out = ""
+  for _ in 0..seasons {
+    for event in @reign.pass_season() { out += screen.news(event) }
+    if @reign.is_over() { break }
+  }
+
+  out + "\n" + @view()
+}
+
+fn Game.view(self) -> Text {
+  match @reign.outcome {
+    :reigning => screen.season(@reign)
+    :survived => "The Office has endured.\n"
+    :fell(store) => "The Office has fallen for want of {store.name}.\n"
+  }
+}

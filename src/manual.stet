@@ -1,0 +1,22 @@
+// What a new Keeper is told.
+
+pub const welcome = """
+  You are Keeper of the Memo: twelve sentences that govern an office as large as
+  a kingdom. Each season it is copied from the last copy. Letters clog (#) and
+  drop out (_), and ten thousand employees obey whatever it now appears to say.
+  Bring them through the hundredth copy with food, money and loyalty to spare.
+
+  Press Enter to make the next copy. Type 'help' for the rest.
+  """
+
+pub const help = """
+  ORDERS
+    Enter, or next N     obey this copy and make the next, once or N times
+    why N                trace what sentence N does to its two words
+    memo                 show the page again
+    quit                 abdicate
+
+  THE RULES
+    If food, money or loyalty reaches 0, the Office falls. Each holds up to 150.
+    A word is damaged for three copies. In the fourth, it is read as another.
+  """

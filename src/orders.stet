@@ -1,0 +1,48 @@
+// The lines that the Keeper can type.
+import ./vocabulary { Department }
+
+pub type Seasons = Int where it >= 1
+
+pub type Order = next(Seasons) | why(Department) | show_memo | help | quit
+
+pub table Mistake | message: Str {
+  unknown_order   | "The clerks know no such order. Type 'help' for the ones they do."
+  bad_seasons     | "Give a number of seasons, as in 'next 4'."
+  bad_sentence    | "Give a sentence's number, from 1 to 12, as in 'why 1'."
+}
+
+fn seasons(text: Str) -> Seasons {
+  number = text.to_int() else fail Mistake.bad_seasons
+  Seasons.of(number) else fail Mistake.bad_seasons
+}
+
+fn sentence(text: Str) -> Department {
+  number = text.to_int() else fail Mistake.bad_sentence
+  if not 1 <= number <= Department.all.size { fail Mistake.bad_sentence }
+  Department.all[number - 1]
+}
+
+pub fn parse(line: Str) -> Order {
+  lowered = line.lower_ascii()
+  match lowered.words().list() {
+    [] | ["next" | "n"] => :next(1)
+    ["next" | "n", count] => :next(seasons(count))
+    ["why" | "w"] => fail Mistake.bad_sentence
+    ["why" | "w", number] => :why(sentence(number))
+    ["memo" | "m"] => :show_memo
+    ["help" | "?"] => :help
+    ["quit"] => :quit
+    else => fail Mistake.unknown_order
+  }
+}
+
+test parse {
+  ""            => :next(1)
+  "  NEXT   4 " => :next(4)
+  "why 12"      => :why(:posterity)
+}
+
+expect parse("next 0") fails :bad_seasons
+expect parse("why 13") fails :bad_sentence
+expect parse("why -9223372036854775808") fails :bad_sentence
+expect parse("dance") fails :unknown_order

@@ -1,0 +1,13 @@
+// Small helpers for writing English to a terminal.
+import unicode/wrapping
+
+pub const page_width = 78
+
+// Wraps a paragraph to the page, with every line indented and ended.
+pub fn paragraph(text: Str, indent: Str = "") -> Text {
+  rows = wrapping.at_spaces(text, F64(page_width - indent.size), word => F64(word.size))
+  rows.map(row => "{indent}{row}\n").join("")
+}
+
+expect paragraph("a b", "  ") == "  a b\n"
+expect paragraph("word ".repeat(20)).lines().map(line => line.size) == [74, 24]

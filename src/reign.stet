@@ -1,0 +1,84 @@
+// The rules of a reign: each season the Office obeys the page, and then the page is copied.
+import random
+import ./memo { Memo, Place, changed_fairly, places }
+import ./stores { Store, Stores }
+import ./vocabulary { Reading }
+
+pub const last_copy = 100
+
+pub const store_limit = 150
+
+// What ten thousand employees use up each season, whatever the memo says.
+pub const upkeep = Stores { food: -5, money: -3, loyalty: -4 }
+
+const starting_stores = Stores { food: 70, money: 70, loyalty: 70 }
+
+// Seasons are counted by the copy that is in force.
+pub type CopyNumber = Int where 1 <= it <= last_copy
+
+pub type Season = spring | summer | autumn | winter
+
+pub fn season_of(copy_number: CopyNumber) -> Season { Season.all[(copy_number - 1) % 4] }
+
+pub fn year_of(copy_number: CopyNumber) -> Int { (copy_number - 1) / 4 + 1 }
+
+pub type Outcome = reigning | survived | fell(Store)
+
+pub data Change { place: Place, was: Text, reading: Reading }
+
+pub type Event = misread(Change)
+
+// All luck comes from `fate` and the copy's number, so nothing that the Keeper does can change it.
+pub type Reign {
+  pub readonly fate: u64,
+  pub readonly copy_number: CopyNumber = 1,
+  pub readonly memo: Memo = Memo {},
+  pub readonly stores: Stores = starting_stores,
+  pub readonly outcome: Outcome = :reigning,
+}
+
+pub fn Reign.new(fate: u64) -> Reign { Reign { fate } }
+
+pub fn Reign.is_over(self) -> Bool { @outcome is not :reigning }
+
+// What this season will do to the stores.
+pub fn Reign.forecast(self) -> Stores { @memo.effect().plus(upkeep) }
+
+// The Office obeys this copy for a season. Then, if it still stands, the next copy is made.
+pub fn Reign.pass_season(edit self) -> List<Event> {
+  require not @is_over()
+  claim every index in 0..24 { changed_fairly((old @memo).words[index], @memo.words[index]) }
+  claim every store: Store {
+    @stores.amount(store)
+      == min((old @stores).amount(store) + (old self).forecast().amount(store), store_limit)
+  }
+
+  @stores = @stores.plus(@forecast()).at_most(store_limit)
+  if @stores.exhausted() is some(store) {
+    @outcome = :fell(store)
+    return []
+  }
+
+  if @copy_number == last_copy {
+    @outcome = :survived
+    return []
+  }
+
+  before = @memo
+  @copy_number += 1
+  var rng = random.stream(@fate, @copy_number)
+  @memo = before.copied(edit rng)
+  page_events(before, @memo)
+}
+
+fn page_events(before: Memo, after: Memo) -> List<Event> {
+  var events = List<Event>()
+  for place in places {
+    if after.word(place).sense != before.word(place).sense {
+      reading = after.reading(place.department)
+      events.push(:misread(Change { place, was: before.spelling(place), reading }))
+    }
+  }
+
+  events
+}

@@ -1,0 +1,79 @@
+// What the Keeper sees each season: the page, what it does, and what is about to happen to it.
+import ./memo { Place, places }
+import ./prose { paragraph }
+import ./reign { Event, Reign, last_copy, season_of, upkeep, year_of }
+import ./stores { Store, Stores, signed }
+import ./vocabulary { Department, capitalized }
+
+const label_width = 54
+const column_width = 8
+
+fn row(label: Str, cell: fn(Store) -> Text) -> Text {
+  cells = Store.all.map(store => cell(store).pad_start(column_width))
+  "{label.pad_end(label_width)}{cells.join("")}\n"
+}
+
+fn change_row(label: Str, change: Stores) -> Text {
+  row(label, store => if change.amount(store) == 0 { "." } else { signed(change.amount(store)) })
+}
+
+pub fn season(reign: Reign) -> Text {
+  number = reign.copy_number
+  title = "COPY {number} OF {last_copy}, {season_of(number).name} of year {year_of(number)} "
+  var out = row("== {title}".pad_end(label_width, '='), store => store.name)
+  for index, department in Department.all {
+    label = "{"{index + 1}".pad_start(3)}  {reign.memo.printed_sentence(department)}"
+    out += change_row(label, reign.memo.reading(department).effect())
+  }
+
+  out += change_row("     Upkeep of ten thousand employees", upkeep)
+  out += change_row("This season", reign.forecast())
+  out += row("In store", store => "{reign.stores.amount(store)}")
+  out + wearing(reign)
+}
+
+// Lists the damaged words, most urgent first, with how their sentences will differ from today's.
+fn wearing(reign: Reign) -> Text {
+  var rows = List<(Int, Text)>()
+  for place in places {
+    damage = reign.memo.word(place).damage else continue
+    copies = damage.copies_left()
+    if reign.copy_number + copies > last_copy { continue }
+    later = reign.memo.ripened(copies).reading(place.department)
+    change = later.effect().minus(reign.memo.reading(place.department).effect())
+    when = if copies == 1 { "next" } else { "in {copies}" }
+    label = "  {when}  {reign.memo.spelling(place).pad_end(7)} -> {later.sentence()}"
+    rows.push((copies, change_row(label, change)))
+  }
+
+  if rows.is_empty() { return "" }
+  rows.sort_by(entry => entry.0)
+  "\nWords that will turn unless you rescue them:\n" + rows.map(entry => entry.1).join("")
+}
+
+// Traces a sentence's effect to its two words.
+pub fn explanation(reign: Reign, department: Department) -> Text {
+  reading = reign.memo.reading(department)
+  (verb, noun) = (reading.verb, reading.noun)
+  factor = verb.regard.factor
+  var out = row("{capitalized(department.name)} reads: {reading.sentence()}", store => store.name)
+  out += change_row("  '{verb.name}' by itself", verb.effect())
+  out += change_row(
+    "  '{noun.name}', times {factor} as '{verb.name}' {verb.regard.name} it",
+    noun.worth().times(factor),
+  )
+  out += change_row("  Each season", reading.effect())
+
+  founding = department.founding_reading()
+  if reading != founding {
+    out += change_row("Founder's: {founding.sentence()}", founding.effect())
+  }
+
+  out
+}
+
+pub fn news(event: Event) -> Text {
+  match event {
+    :misread(change) => paragraph("'{change.was}' has turned: \"{change.reading.sentence()}\"")
+  }
+}
