@@ -2,7 +2,7 @@
 import ./manual
 import ./orders { Order }
 import ./prose { paragraph }
-import ./reign { Reign }
+import ./reign { Reign, Remedy }
 import ./screen
 
 pub type Game { seed: u64, reign: Reign, has_quit: Bool = false }
@@ -19,6 +19,7 @@ pub fn Game.answer(edit self, line: Str) -> Text {
   order = orders.parse(line) catch mistake { return paragraph(mistake.message) }
   match order {
     :next(seasons) => @pass_seasons(seasons)
+    :mend(remedy, name) => @mend(remedy, name)
     :why(department) => screen.explanation(@reign, department)
     :show_memo => screen.season(@reign)
     :help => "{manual.help}\n"
@@ -37,6 +38,16 @@ fn Game.pass_seasons(edit self, seasons: Int) -> Text {
   }
 
   out + "\n" + @view()
+}
+
+fn Game.mend(edit self, remedy: Remedy, name: Str) -> Text {
+  place = @reign.memo.find(name)
+    else return paragraph("The clerks can't tell which word you mean. Name it as it is now read.")
+  event = @reign.apply(remedy, place) catch refusal {
+    return screen.refusal(@reign, remedy, place, refusal)
+  }
+
+  screen.news(event) + screen.outlook(@reign)
 }
 
 fn Game.view(self) -> Text {

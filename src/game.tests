@@ -52,3 +52,15 @@ test "a word turns just when and how the screen last warned that it would" (seed
     }
   }
 }
+
+test "a word can be named as it is read or as it is printed" {
+  var game = Game(3)
+  _ = game.answer("next 9")
+  expect game.answer("rescue court").contains("can't tell which word")
+  expect game.answer("rescue ram").contains("type 'restore ram'")
+  expect game.answer("restore pay").contains("already the Founder's")
+  expect game.answer(each("rescue count", "r Cou#t")).contains("Count the coins twice.")
+  expect game.answer("restore ram").contains("Mend the dam in spring.")
+  expect game.answer("restore pests").contains("Fluid left: 1 dab.")
+  expect game.answer("restore bard").starts_with("That takes 2 dabs, and you have 1.")
+}

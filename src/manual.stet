@@ -6,12 +6,15 @@ pub const welcome = """
   drop out (_), and ten thousand employees obey whatever it now appears to say.
   Bring them through the hundredth copy with food, money and loyalty to spare.
 
-  Press Enter to make the next copy. Type 'help' for the rest.
+  Press Enter to make the next copy. Type 'rescue WORD' to spend a dab of fluid
+  on a damaged word, or let it ripen. Type 'help' for the rest.
   """
 
 pub const help = """
   ORDERS
     Enter, or next N     obey this copy and make the next, once or N times
+    rescue WORD, or r    clean a damaged word, and keep its meaning (1 dab)
+    restore WORD         put the Founder's word back in place of an error (2)
     why N                trace what sentence N does to its two words
     memo                 show the page again
     quit                 abdicate
@@ -19,4 +22,5 @@ pub const help = """
   THE RULES
     If food, money or loyalty reaches 0, the Office falls. Each holds up to 150.
     A word is damaged for three copies. In the fourth, it is read as another.
+    You are issued 3 dabs of fluid each spring. The bottle holds 6.
   """

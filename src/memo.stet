@@ -43,6 +43,15 @@ pub fn Memo.with_word(self, place: Place, word: Word) -> Memo {
 
 pub fn Memo.spelling(self, place: Place) -> Str { place.spelling(@word(place).sense) }
 
+// Finds a word by how it is read, or by how it is printed if no other word looks the same.
+pub fn Memo.find(self, name: Str) -> Place? {
+  [place] = places.filter(each_place => {
+    @spelling(each_place) == name or @printed_word(each_place).lower_ascii() == name
+  }) else return none
+
+  place
+}
+
 // The clerks' best reading of a sentence.
 pub fn Memo.reading(self, department: Department) -> Reading {
   verb = @word(Place { department, part: :verb })

@@ -1,13 +1,15 @@
 // The lines that the Keeper can type.
+import ./reign { Remedy }
 import ./vocabulary { Department }
 
 pub type Seasons = Int where it >= 1
 
-pub type Order = next(Seasons) | why(Department) | show_memo | help | quit
+pub type Order = next(Seasons) | mend(Remedy, Text) | why(Department) | show_memo | help | quit
 
 pub table Mistake | message: Str {
   unknown_order   | "The clerks know no such order. Type 'help' for the ones they do."
   bad_seasons     | "Give a number of seasons, as in 'next 4'."
+  no_word         | "Name one word, as in 'rescue staff' or 'restore stag'."
   bad_sentence    | "Give a sentence's number, from 1 to 12, as in 'why 1'."
 }
 
@@ -27,6 +29,9 @@ pub fn parse(line: Str) -> Order {
   match lowered.words().list() {
     [] | ["next" | "n"] => :next(1)
     ["next" | "n", count] => :next(seasons(count))
+    ["rescue" | "r" | "fix", name] => :mend(:rescue, name)
+    ["restore", name] => :mend(:restore, name)
+    ["rescue" | "r" | "fix" | "restore", ..] => fail Mistake.no_word
     ["why" | "w"] => fail Mistake.bad_sentence
     ["why" | "w", number] => :why(sentence(number))
     ["memo" | "m"] => :show_memo
@@ -42,6 +47,8 @@ test parse {
   "why 12"      => :why(:posterity)
 }
 
+expect parse("Rescue STAFF") == :mend(:rescue, "staff")
+expect parse("restore") fails :no_word
 expect parse("next 0") fails :bad_seasons
 expect parse("why 13") fails :bad_sentence
 expect parse("why -9223372036854775808") fails :bad_sentence

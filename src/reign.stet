@@ -3,6 +3,7 @@ import random
 import ./memo { Memo, Place, changed_fairly, places }
 import ./stores { Store, Stores }
 import ./vocabulary { Reading }
+import ./word { Word }
 
 pub const last_copy = 100
 
@@ -12,6 +13,11 @@ pub const store_limit = 150
 pub const upkeep = Stores { food: -5, money: -3, loyalty: -4 }
 
 const starting_stores = Stores { food: 70, money: 70, loyalty: 70 }
+
+pub const dabs_per_year = 3
+
+// Fluid beyond this dries up.
+pub const bottle_size = 6
 
 // Seasons are counted by the copy that is in force.
 pub type CopyNumber = Int where 1 <= it <= last_copy
@@ -26,7 +32,15 @@ pub type Outcome = reigning | survived | fell(Store)
 
 pub data Change { place: Place, was: Text, reading: Reading }
 
-pub type Event = misread(Change)
+pub type Event = misread(Change) | rescued(Change) | restored(Change) | fluid_issued
+
+// Rescuing a word cleans it, and keeps its meaning. Restoring it brings back the Founder's word.
+pub table Remedy | dabs: Int {
+  rescue         | 1
+  restore        | 2
+}
+
+pub type Refusal = not_damaged | not_an_error | too_little_fluid
 
 // All luck comes from `fate` and the copy's number, so nothing that the Keeper does can change it.
 pub type Reign {
@@ -34,8 +48,10 @@ pub type Reign {
   pub readonly copy_number: CopyNumber = 1,
   pub readonly memo: Memo = Memo {},
   pub readonly stores: Stores = starting_stores,
+  pub readonly dabs: Int = dabs_per_year,
   pub readonly outcome: Outcome = :reigning,
 }
+  claim 0 <= @dabs <= bottle_size
 
 pub fn Reign.new(fate: u64) -> Reign { Reign { fate } }
 
@@ -68,7 +84,13 @@ pub fn Reign.pass_season(edit self) -> List<Event> {
   @copy_number += 1
   var rng = random.stream(@fate, @copy_number)
   @memo = before.copied(edit rng)
-  page_events(before, @memo)
+  var events = page_events(before, @memo)
+  if season_of(@copy_number) is :spring {
+    @dabs = min(@dabs + dabs_per_year, bottle_size)
+    events.push(:fluid_issued)
+  }
+
+  events
 }
 
 fn page_events(before: Memo, after: Memo) -> List<Event> {
@@ -81,4 +103,40 @@ fn page_events(before: Memo, after: Memo) -> List<Event> {
   }
 
   events
+}
+
+pub fn Reign.refusal(self, remedy: Remedy, place: Place) -> Refusal? {
+  target = @memo.word(place)
+  if remedy is :rescue and target.damage is none { return :not_damaged }
+  if remedy is :restore and not target.is_error() { return :not_an_error }
+  if @dabs < remedy.dabs { return :too_little_fluid }
+  none
+}
+
+pub fn Reign.apply(edit self, remedy: Remedy, place: Place) -> Event {
+  require not @is_over()
+  spec target = (old @memo).word(place)
+  spec is_needed = if remedy is :rescue { target.damage is not none } else { target.sense != 0 }
+  claim succeeds == (is_needed and old @dabs >= remedy.dabs)
+  claim if fails { self == old self } else { @dabs == old @dabs - remedy.dabs }
+  claim if succeeds {
+    @memo.word(place).damage is none
+      and @memo.word(place).sense == if remedy is :rescue { target.sense } else { 0 }
+  }
+
+  claim every other: Place {
+    other == place or @memo.word(other) == (old @memo).word(other)
+  }
+
+  if @refusal(remedy, place) is some(reason) { fail reason }
+  was: Text = @memo.spelling(place)
+  mended = match remedy {
+    :rescue => Word { ..@memo.word(place), damage: none }
+    :restore => Word {}
+  }
+
+  @dabs -= remedy.dabs
+  @memo = @memo.with_word(place, mended)
+  change = Change { place, was, reading: @memo.reading(place.department) }
+  if remedy is :rescue { :rescued(change) } else { :restored(change) }
 }

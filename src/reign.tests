@@ -1,4 +1,4 @@
-import ./word
+import ./word { Damage }
 
 test "the founding memo is obeyed, and upkeep is paid" {
   var reign = Reign(1)
@@ -15,7 +15,7 @@ test "a store holds no more than its limit" {
 
 test "the Office falls when a store reaches zero, even in the last season" {
   // "Pay the stag" takes two more from the treasury than "Pay the staff".
-  page = Memo {}.with_word(places[1], word.Word { sense: 1 })
+  page = Memo {}.with_word(places[1], Word { sense: 1 })
   for (money, outcome) in [(0, Outcome.fell(:money)), (1, Outcome.survived)] {
     stores = Stores { food: 9, money, loyalty: 9 }
     var reign = Reign { fate: 1, copy_number: 100, memo: page, stores }
@@ -28,4 +28,38 @@ test "the Office falls when a store reaches zero, even in the last season" {
 test "a year has four seasons" {
   expect season_of(1) == :spring and year_of(4) == 1 and year_of(5) == 2
   expect season_of(100) == :winter and year_of(100) == 25
+}
+
+const payee = Place { department: :payroll, part: :noun }
+
+fn reign_with(payee_word: Word) -> Reign {
+  Reign { fate: 1, memo: Memo {}.with_word(payee, payee_word) }
+}
+
+test "a word that is rescued at the last moment keeps its meaning" {
+  var reign = reign_with(Word { sense: 1, damage: Damage { toward: 2, wear: 3 } })
+  _ = reign.apply(:rescue, payee)
+  _ = reign.pass_season()
+  expect reign.memo.spelling(payee) == "stag" and reign.dabs == 2
+}
+
+test "restoring brings back the Founder's word, for two dabs" {
+  var reign = reign_with(Word { sense: 1 })
+  expect reign.apply(:rescue, payee) fails :not_damaged
+  _ = reign.apply(:restore, payee)
+  expect reign.memo == Memo {} and reign.dabs == 1
+  expect reign.apply(:restore, payee) fails :not_an_error
+
+  var poor = Reign { ..reign_with(Word { sense: 1 }), dabs: 1 }
+  expect poor.apply(:restore, payee) fails :too_little_fluid
+}
+
+test "three dabs come each spring, up to what the bottle holds" {
+  var reign = Reign { fate: 1, dabs: 1 }, dabs = List<Int>()
+  for _ in 0..8 {
+    _ = reign.pass_season()
+    dabs.push(reign.dabs)
+  }
+
+  expect dabs == [1, 1, 1, 4, 4, 4, 4, 6]
 }

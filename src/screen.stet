@@ -1,7 +1,7 @@
 // What the Keeper sees each season: the page, what it does, and what is about to happen to it.
 import ./memo { Place, places }
 import ./prose { paragraph }
-import ./reign { Event, Reign, last_copy, season_of, upkeep, year_of }
+import ./reign { Event, Refusal, Reign, Remedy, last_copy, season_of, upkeep, year_of }
 import ./stores { Store, Stores, signed }
 import ./vocabulary { Department, capitalized }
 
@@ -29,7 +29,26 @@ pub fn season(reign: Reign) -> Text {
   out += change_row("     Upkeep of ten thousand employees", upkeep)
   out += change_row("This season", reign.forecast())
   out += row("In store", store => "{reign.stores.amount(store)}")
-  out + wearing(reign)
+  out + wearing(reign) + "\nCorrection fluid: {dabs(reign.dabs)}.\n"
+}
+
+fn dabs(count: Int) -> Text { count.with_noun("dab", "dabs") }
+
+// Where things stand after the Keeper has used the brush.
+pub fn outlook(reign: Reign) -> Text {
+  "This season: {reign.forecast().describe()}. Fluid left: {dabs(reign.dabs)}.\n"
+}
+
+pub fn refusal(reign: Reign, remedy: Remedy, place: Place, reason: Refusal) -> Text {
+  name = reign.memo.spelling(place)
+  paragraph(match reason {
+    :not_damaged if reign.memo.word(place).is_error() =>
+      "'{name}' is wrong, but not damaged. To undo the error, type 'restore {name}'."
+    :not_damaged => "'{name}' is not damaged."
+    :not_an_error => "'{name}' is already the Founder's word."
+    :too_little_fluid =>
+      "That takes {dabs(remedy.dabs)}, and you have {reign.dabs}. More is issued each spring."
+  })
 }
 
 // Lists the damaged words, most urgent first, with how their sentences will differ from today's.
@@ -73,7 +92,10 @@ pub fn explanation(reign: Reign, department: Department) -> Text {
 }
 
 pub fn news(event: Event) -> Text {
-  match event {
-    :misread(change) => paragraph("'{change.was}' has turned: \"{change.reading.sentence()}\"")
-  }
+  paragraph(match event {
+    :misread(change) => "'{change.was}' has turned: \"{change.reading.sentence()}\""
+    :rescued(change) => "You touch up '{change.was}': \"{change.reading.sentence()}\""
+    :restored(change) => "You paint out '{change.was}': \"{change.reading.sentence()}\""
+    :fluid_issued => "Stationery issues the year's correction fluid."
+  })
 }
