@@ -1,8 +1,8 @@
 // One sitting at the Keeper's desk: takes the lines that are typed, and returns what to print.
 import ./manual
-import ./orders { Order }
+import ./orders { Mending }
 import ./prose { paragraph }
-import ./reign { Reign, Remedy }
+import ./reign { Reign }
 import ./screen
 
 pub type Game { seed: u64, reign: Reign, has_quit: Bool = false }
@@ -19,7 +19,7 @@ pub fn Game.answer(edit self, line: Str) -> Text {
   order = orders.parse(line) catch mistake { return paragraph(mistake.message) }
   match order {
     :next(seasons) => @pass_seasons(seasons)
-    :mend(remedy, name) => @mend(remedy, name)
+    :mend(mending) => @mend(mending)
     :why(department) => screen.explanation(@reign, department)
     :show_memo => screen.season(@reign)
     :help => "{manual.help}\n"
@@ -40,14 +40,20 @@ fn Game.pass_seasons(edit self, seasons: Int) -> Text {
   out + "\n" + @view()
 }
 
-fn Game.mend(edit self, remedy: Remedy, name: Str) -> Text {
-  place = @reign.memo.find(name)
+fn Game.mend(edit self, mending: Mending) -> Text {
+  remedy = mending.remedy
+  place = @reign.memo.find(mending.name)
     else return paragraph("The clerks can't tell which word you mean. Name it as it is now read.")
+  needs_warning = @reign.would_cause_revolt(remedy, place) and not mending.is_insisting
+  if needs_warning and @reign.refusal(remedy, place) is none {
+    return screen.revolt_warning(@reign, place)
+  }
+
   event = @reign.apply(remedy, place) catch refusal {
     return screen.refusal(@reign, remedy, place, refusal)
   }
 
-  screen.news(event) + screen.outlook(@reign)
+  screen.news(event) + if @reign.is_over() { "\n" + @view() } else { screen.outlook(@reign) }
 }
 
 fn Game.view(self) -> Text {

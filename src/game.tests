@@ -1,5 +1,6 @@
 // These tests know only what a player knows: the text on the screen.
 import ./memo
+import ./word { Word }
 
 // The three numbers at the end of a row of the ledger.
 fn figures(line: Str) -> List<Int> {
@@ -53,14 +54,46 @@ test "a word turns just when and how the screen last warned that it would" (seed
   }
 }
 
+// Plays a seed, with no orders, until some word is as wanted.
+fn play_until(edit game: Game, is_wanted: fn(Word) -> Bool) -> memo.Place {
+  loop {
+    if memo.places.first_where(place => is_wanted(game.reign.memo.word(place))) is some(place) {
+      return place
+    }
+
+    _ = game.answer("")
+  }
+}
+
 test "a word can be named as it is read or as it is printed" {
   var game = Game(3)
-  _ = game.answer("next 9")
-  expect game.answer("rescue court").contains("can't tell which word")
-  expect game.answer("rescue ram").contains("type 'restore ram'")
-  expect game.answer("restore pay").contains("already the Founder's")
-  expect game.answer(each("rescue count", "r Cou#t")).contains("Count the coins twice.")
-  expect game.answer("restore ram").contains("Mend the dam in spring.")
-  expect game.answer("restore pests").contains("Fluid left: 1 dab.")
-  expect game.answer("restore bard").starts_with("That takes 2 dabs, and you have 1.")
+  place = play_until(edit game, word => word.damage is not none)
+  page = game.reign.memo
+  expect game.answer("rescue unicorn").contains("can't tell which word")
+  expect game.answer("restore {page.spelling(place)}").contains("already the Founder's")
+
+  name = each("{page.spelling(place)}", page.printed_word(place).upper_ascii())
+  expect game.answer("rescue {name}").starts_with("You touch up '{page.spelling(place)}'")
+  expect game.answer("rescue {page.spelling(place)}").contains("is not damaged")
+}
+
+test "a sacred word is only restored if the Keeper insists" {
+  var game = Game(3)
+  place = play_until(edit game, word => word.is_sacred())
+  before = game.reign
+  name = before.memo.spelling(place)
+  expect game.answer("restore {name}").contains("means revolt")
+  expect game.reign == before
+  expect game.answer("restore {name} anyway").contains("REVOLT!")
+  expect game.reign.stores.loyalty == before.stores.loyalty - 30
+}
+
+test "the Keeper is told when the fluid has run out" {
+  var game = Game(3), answer = ""
+  while answer.is_empty() or answer.starts_with("You touch up") {
+    place = play_until(edit game, word => word.damage is not none)
+    answer = game.answer("rescue {game.reign.memo.spelling(place)}")
+  }
+
+  expect answer == "That takes 1 dab, and you have 0. More is issued each spring.\n"
 }

@@ -23,4 +23,7 @@ pub const help = """
     If food, money or loyalty reaches 0, the Office falls. Each holds up to 150.
     A word is damaged for three copies. In the fourth, it is read as another.
     You are issued 3 dabs of fluid each spring. The bottle holds 6.
+    A sentence with an error is starred. An error that stands for 12 copies is
+    SACRED: it smudges half as often, and restoring it costs 30 loyalty in
+    revolt. Rescuing it offends nobody.
   """

@@ -66,10 +66,16 @@ pub fn Memo.effect(self) -> Stores {
   total
 }
 
-// A word as it looks on the page.
+// A word as it looks on the page. The clerks write a sacred word in capitals.
 pub fn Memo.printed_word(self, place: Place) -> Text {
-  damage = @word(place).damage else return @spelling(place)
-  blotted(@spelling(place), place.spelling(damage.toward), damage.wear)
+  word = @word(place)
+  letters: Text = if word.damage is some(damage) {
+    blotted(@spelling(place), place.spelling(damage.toward), damage.wear)
+  } else {
+    @spelling(place)
+  }
+
+  if word.is_sacred() { letters.upper_ascii() } else { letters }
 }
 
 pub fn Memo.printed_sentence(self, department: Department) -> Text {
@@ -78,13 +84,14 @@ pub fn Memo.printed_sentence(self, department: Department) -> Text {
   @reading(department).sentence_with(verb, noun)
 }
 
-// On average, the copier smudges a clean word once in this many copies.
+// On average, the copier smudges a clean word once in this many copies. A sacred word is
+// handled with care, and is smudged half as often.
 const copies_per_smudge = 16
 
 // It draws the same numbers whatever the word is, so that rescuing one word doesn't change the luck
 // of the others.
 fn roll_smudge(place: Place, word: Word, edit rng: random.Rng) -> Sense? {
-  is_smudged = rng.below(copies_per_smudge) == 0
+  is_smudged = rng.below(2 * copies_per_smudge) < if word.is_sacred() { 1 } else { 2 }
   pick = rng.below(6)  // This divides evenly among one, two or three look-alikes.
   if not is_smudged { return none }
   look_alikes = place.look_alikes(word.sense)

@@ -4,7 +4,10 @@ import ./vocabulary { Department }
 
 pub type Seasons = Int where it >= 1
 
-pub type Order = next(Seasons) | mend(Remedy, Text) | why(Department) | show_memo | help | quit
+// `is_insisting` is true if the Keeper means to go ahead even though there will be a revolt.
+pub data Mending { remedy: Remedy, name: Text, is_insisting: Bool = false }
+
+pub type Order = next(Seasons) | mend(Mending) | why(Department) | show_memo | help | quit
 
 pub table Mistake | message: Str {
   unknown_order   | "The clerks know no such order. Type 'help' for the ones they do."
@@ -29,8 +32,9 @@ pub fn parse(line: Str) -> Order {
   match lowered.words().list() {
     [] | ["next" | "n"] => :next(1)
     ["next" | "n", count] => :next(seasons(count))
-    ["rescue" | "r" | "fix", name] => :mend(:rescue, name)
-    ["restore", name] => :mend(:restore, name)
+    ["rescue" | "r" | "fix", name] => :mend(Mending { remedy: :rescue, name })
+    ["restore", name] => :mend(Mending { remedy: :restore, name })
+    ["restore", name, "anyway"] => :mend(Mending { remedy: :restore, name, is_insisting: true })
     ["rescue" | "r" | "fix" | "restore", ..] => fail Mistake.no_word
     ["why" | "w"] => fail Mistake.bad_sentence
     ["why" | "w", number] => :why(sentence(number))
@@ -47,7 +51,7 @@ test parse {
   "why 12"      => :why(:posterity)
 }
 
-expect parse("Rescue STAFF") == :mend(:rescue, "staff")
+expect parse("Rescue STAFF") == :mend(Mending { remedy: :rescue, name: "staff" })
 expect parse("restore") fails :no_word
 expect parse("next 0") fails :bad_seasons
 expect parse("why 13") fails :bad_sentence

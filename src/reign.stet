@@ -19,6 +19,9 @@ pub const dabs_per_year = 3
 // Fluid beyond this dries up.
 pub const bottle_size = 6
 
+// The loyalty that it costs to restore a sacred word.
+pub const revolt_cost = 30
+
 // Seasons are counted by the copy that is in force.
 pub type CopyNumber = Int where 1 <= it <= last_copy
 
@@ -32,7 +35,13 @@ pub type Outcome = reigning | survived | fell(Store)
 
 pub data Change { place: Place, was: Text, reading: Reading }
 
-pub type Event = misread(Change) | rescued(Change) | restored(Change) | fluid_issued
+pub type Event =
+  | misread(Change)
+  | rescued(Change)
+  | restored(Change)
+  | hallowed(Change)  // An error has become sacred.
+  | revolt(Change)    // A sacred error was restored.
+  | fluid_issued
 
 // Rescuing a word cleans it, and keeps its meaning. Restoring it brings back the Founder's word.
 pub table Remedy | dabs: Int {
@@ -96,10 +105,10 @@ pub fn Reign.pass_season(edit self) -> List<Event> {
 fn page_events(before: Memo, after: Memo) -> List<Event> {
   var events = List<Event>()
   for place in places {
-    if after.word(place).sense != before.word(place).sense {
-      reading = after.reading(place.department)
-      events.push(:misread(Change { place, was: before.spelling(place), reading }))
-    }
+    (was, now) = (before.word(place), after.word(place))
+    change = Change { place, was: before.spelling(place), reading: after.reading(place.department) }
+    if now.sense != was.sense { events.push(:misread(change)) }
+    if now.is_sacred() and not was.is_sacred() { events.push(:hallowed(change)) }
   }
 
   events
@@ -111,6 +120,10 @@ pub fn Reign.refusal(self, remedy: Remedy, place: Place) -> Refusal? {
   if remedy is :restore and not target.is_error() { return :not_an_error }
   if @dabs < remedy.dabs { return :too_little_fluid }
   none
+}
+
+pub fn Reign.would_cause_revolt(self, remedy: Remedy, place: Place) -> Bool {
+  remedy is :restore and @memo.word(place).is_sacred()
 }
 
 pub fn Reign.apply(edit self, remedy: Remedy, place: Place) -> Event {
@@ -128,7 +141,14 @@ pub fn Reign.apply(edit self, remedy: Remedy, place: Place) -> Event {
     other == place or @memo.word(other) == (old @memo).word(other)
   }
 
+  // Restoring a sacred word causes revolt. No other use of the brush touches the stores.
+  spec is_sacrilege = remedy is :restore and target.sense != 0 and target.age >= 12
+  spec lost = Stores { loyalty: if is_sacrilege { 30 } else { 0 } }
+  claim if succeeds { (result is :revolt(_)) == is_sacrilege }
+  claim if succeeds { @stores == (old @stores).minus(lost) }
+
   if @refusal(remedy, place) is some(reason) { fail reason }
+  is_revolt = @would_cause_revolt(remedy, place)
   was: Text = @memo.spelling(place)
   mended = match remedy {
     :rescue => Word { ..@memo.word(place), damage: none }
@@ -138,5 +158,10 @@ pub fn Reign.apply(edit self, remedy: Remedy, place: Place) -> Event {
   @dabs -= remedy.dabs
   @memo = @memo.with_word(place, mended)
   change = Change { place, was, reading: @memo.reading(place.department) }
-  if remedy is :rescue { :rescued(change) } else { :restored(change) }
+  if remedy is :rescue { return :rescued(change) }
+  if not is_revolt { return :restored(change) }
+
+  @stores.loyalty -= revolt_cost
+  if @stores.loyalty <= 0 { @outcome = :fell(:loyalty) }
+  :revolt(change)
 }

@@ -63,3 +63,24 @@ test "three dabs come each spring, up to what the bottle holds" {
 
   expect dabs == [1, 1, 1, 4, 4, 4, 4, 6]
 }
+
+test "an error becomes sacred in its twelfth copy, and a Founder's word never does" {
+  var reign = reign_with(Word { sense: 1, age: 11 })
+  expect not reign.memo.word(payee).is_sacred()
+  expect reign.pass_season().any(event => event is :hallowed(change) and change.was == "stag")
+  expect reign.memo.printed_sentence(:payroll) == "Pay the STAG."
+  expect not Word { age: 99 }.is_sacred()
+}
+
+test "restoring a sacred word causes revolt, and rescuing one doesn't" {
+  sacred = Word { sense: 1, age: 12, damage: Damage { toward: 2, wear: 1 } }
+  var reign = reign_with(sacred)
+  expect reign.apply(:rescue, payee) is :rescued(_)
+  expect reign.stores.loyalty == 70 and reign.memo.word(payee).is_sacred()
+  expect reign.apply(:restore, payee) is :revolt(_)
+  expect reign.stores.loyalty == 40 and not reign.is_over()
+
+  var shaky = Reign { ..reign_with(sacred), stores: Stores { food: 9, money: 9, loyalty: 30 } }
+  _ = shaky.apply(:restore, payee)
+  expect shaky.outcome == :fell(:loyalty)
+}

@@ -1,9 +1,10 @@
 // What the Keeper sees each season: the page, what it does, and what is about to happen to it.
-import ./memo { Place, places }
+import ./memo { Part, Place, places }
 import ./prose { paragraph }
-import ./reign { Event, Refusal, Reign, Remedy, last_copy, season_of, upkeep, year_of }
+import ./reign { Event, Refusal, Reign, Remedy, last_copy, revolt_cost, season_of, upkeep, year_of }
 import ./stores { Store, Stores, signed }
 import ./vocabulary { Department, capitalized }
+import ./word { sacred_age }
 
 const label_width = 54
 const column_width = 8
@@ -22,14 +23,43 @@ pub fn season(reign: Reign) -> Text {
   title = "COPY {number} OF {last_copy}, {season_of(number).name} of year {year_of(number)} "
   var out = row("== {title}".pad_end(label_width, '='), store => store.name)
   for index, department in Department.all {
-    label = "{"{index + 1}".pad_start(3)}  {reign.memo.printed_sentence(department)}"
-    out += change_row(label, reign.memo.reading(department).effect())
+    reading = reign.memo.reading(department)
+    mark = if reading == department.founding_reading() { " " } else { "*" }
+    label = "{"{index + 1}".pad_start(3)}{mark} {reign.memo.printed_sentence(department)}"
+    out += change_row(label, reading.effect())
   }
 
   out += change_row("     Upkeep of ten thousand employees", upkeep)
   out += change_row("This season", reign.forecast())
   out += row("In store", store => "{reign.stores.amount(store)}")
-  out + wearing(reign) + "\nCorrection fluid: {dabs(reign.dabs)}.\n"
+  out + wearing(reign) + "\n" + nearly_sacred(reign) + "Correction fluid: {dabs(reign.dabs)}.\n"
+}
+
+// Gives a last chance to restore an error in peace.
+fn nearly_sacred(reign: Reign) -> Text {
+  var notices = List<Text>()
+  for place in places {
+    word = reign.memo.word(place)
+    copies = sacred_age - word.age
+    if word.is_error() and 1 <= copies <= 3 {
+      notices.push("{reign.memo.spelling(place)} ({how_soon(copies)})")
+    }
+  }
+
+  if notices.is_empty() { "" } else { paragraph("Soon to be sacred: {notices.join(", ")}.") }
+}
+
+fn how_soon(copies: Int) -> Text {
+  if copies == 1 { "next" } else { "in {copies}" }
+}
+
+pub fn revolt_warning(reign: Reign, place: Place) -> Text {
+  name = reign.memo.spelling(place)
+  doom = if reign.stores.loyalty <= revolt_cost { ", which will end your reign" } else { "" }
+  paragraph(
+    "'{name}' is sacred. To touch it means revolt: loyalty -{revolt_cost}{doom}. "
+      + "If you are sure, type 'restore {name} anyway'."
+  )
 }
 
 fn dabs(count: Int) -> Text { count.with_noun("dab", "dabs") }
@@ -60,8 +90,7 @@ fn wearing(reign: Reign) -> Text {
     if reign.copy_number + copies > last_copy { continue }
     later = reign.memo.ripened(copies).reading(place.department)
     change = later.effect().minus(reign.memo.reading(place.department).effect())
-    when = if copies == 1 { "next" } else { "in {copies}" }
-    label = "  {when}  {reign.memo.spelling(place).pad_end(7)} -> {later.sentence()}"
+    label = "  {how_soon(copies)}  {reign.memo.spelling(place).pad_end(7)} -> {later.sentence()}"
     rows.push((copies, change_row(label, change)))
   }
 
@@ -88,6 +117,14 @@ pub fn explanation(reign: Reign, department: Department) -> Text {
     out += change_row("Founder's: {founding.sentence()}", founding.effect())
   }
 
+  for part in Part.all {
+    place = Place { department, part }
+    word = reign.memo.word(place)
+    if not word.is_error() { continue }
+    status = if word.is_sacred() { "is sacred" } else { "will be sacred at {sacred_age}" }
+    out += "'{reign.memo.spelling(place)}' has stood for {word.age.with_noun("copy", "copies")}, and {status}.\n"
+  }
+
   out
 }
 
@@ -96,6 +133,9 @@ pub fn news(event: Event) -> Text {
     :misread(change) => "'{change.was}' has turned: \"{change.reading.sentence()}\""
     :rescued(change) => "You touch up '{change.was}': \"{change.reading.sentence()}\""
     :restored(change) => "You paint out '{change.was}': \"{change.reading.sentence()}\""
+    :hallowed(change) => "Nobody now doubts '{change.was.upper_ascii()}'. It has become sacred."
+    :revolt(change) => "You paint out '{change.was.upper_ascii()}': \"{change.reading.sentence()}\" REVOLT! Desks are "
+      + "piled across the stairs, and your effigy is laminated. Loyalty -{revolt_cost}."
     :fluid_issued => "Stationery issues the year's correction fluid."
   })
 }

@@ -11,9 +11,15 @@ pub data Damage { toward: Sense, wear: Wear }
 
 pub fn Damage.copies_left(self) -> Int { damaged_copies + 1 - @wear }
 
-pub data Word { sense: Sense = founding_sense, damage: Damage? = none }
+// An error that has been read the same way for this many copies is sacred.
+pub const sacred_age = 12
+
+// `age` counts the copies made since the word was first read in this sense.
+pub data Word { sense: Sense = founding_sense, damage: Damage? = none, age: Size = 0 }
 
 pub fn Word.is_error(self) -> Bool { @sense != founding_sense }
+
+pub fn Word.is_sacred(self) -> Bool { @is_error() and @age >= sacred_age }
 
 // What the next copy will be read as, if the word is about to change.
 pub fn Word.ripe_sense(self) -> Sense? {
@@ -35,12 +41,16 @@ pub fn Word.copied(self, smudge: Sense?) -> Word {
     }
   }
 
+  // An error that stands keeps growing older, whether or not it is damaged.
+  claim result.age
+    == if @damage is some(before) and before.wear == damaged_copies { 0 } else { @age + 1 }
+
   if @ripe_sense() is some(sense) { return Word { sense } }
   if @damage is some(damage) {
-    return Word { ..self, damage: Damage { ..damage, wear: damage.wear + 1 } }
+    return Word { ..self, age: @age + 1, damage: Damage { ..damage, wear: damage.wear + 1 } }
   }
 
-  Word { ..self, damage: smudge.map(toward => Damage { toward, wear: 1 }) }
+  Word { ..self, age: @age + 1, damage: smudge.map(toward => Damage { toward, wear: 1 }) }
 }
 
 // Damage covers two letters, starting where a word parts from its look-alike.
