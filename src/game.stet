@@ -22,6 +22,7 @@ pub fn Game.answer(edit self, line: Str) -> Text {
     :mend(mending) => @mend(mending)
     :why(department) => screen.explanation(@reign, department)
     :show_memo => screen.season(@reign)
+    :show_creeds => screen.creeds(@reign)
     :help => "{manual.help}\n"
     :quit => {
       @has_quit = true

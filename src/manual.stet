@@ -16,6 +16,7 @@ pub const help = """
     rescue WORD, or r    clean a damaged word, and keep its meaning (1 dab)
     restore WORD         put the Founder's word back in place of an error (2)
     why N                trace what sentence N does to its two words
+    creeds               see which way of life your errors are founding
     memo                 show the page again
     quit                 abdicate
 
@@ -25,5 +26,5 @@ pub const help = """
     You are issued 3 dabs of fluid each spring. The bottle holds 6.
     A sentence with an error is starred. An error that stands for 12 copies is
     SACRED: it smudges half as often, and restoring it costs 30 loyalty in
-    revolt. Rescuing it offends nobody.
+    revolt. Rescuing it offends nobody. Sacred words found creeds.
   """

@@ -7,7 +7,14 @@ pub type Seasons = Int where it >= 1
 // `is_insisting` is true if the Keeper means to go ahead even though there will be a revolt.
 pub data Mending { remedy: Remedy, name: Text, is_insisting: Bool = false }
 
-pub type Order = next(Seasons) | mend(Mending) | why(Department) | show_memo | help | quit
+pub type Order =
+  | next(Seasons)
+  | mend(Mending)
+  | why(Department)
+  | show_memo
+  | show_creeds
+  | help
+  | quit
 
 pub table Mistake | message: Str {
   unknown_order   | "The clerks know no such order. Type 'help' for the ones they do."
@@ -39,6 +46,7 @@ pub fn parse(line: Str) -> Order {
     ["why" | "w"] => fail Mistake.bad_sentence
     ["why" | "w", number] => :why(sentence(number))
     ["memo" | "m"] => :show_memo
+    ["creeds"] => :show_creeds
     ["help" | "?"] => :help
     ["quit"] => :quit
     else => fail Mistake.unknown_order

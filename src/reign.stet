@@ -1,5 +1,6 @@
 // The rules of a reign: each season the Office obeys the page, and then the page is copied.
 import random
+import ./creed { Creed, ruling_creed }
 import ./memo { Memo, Place, changed_fairly, places }
 import ./stores { Store, Stores }
 import ./vocabulary { Reading }
@@ -41,6 +42,7 @@ pub type Event =
   | restored(Change)
   | hallowed(Change)  // An error has become sacred.
   | revolt(Change)    // A sacred error was restored.
+  | new_ruler(Creed?)
   | fluid_issued
 
 // Rescuing a word cleans it, and keeps its meaning. Restoring it brings back the Founder's word.
@@ -66,8 +68,14 @@ pub fn Reign.new(fate: u64) -> Reign { Reign { fate } }
 
 pub fn Reign.is_over(self) -> Bool { @outcome is not :reigning }
 
+// What a season under this page does to the stores.
+pub fn ordinary_season(page: Memo) -> Stores {
+  bounty = ruling_creed(page)?.bounty else Stores {}
+  page.effect().plus(upkeep).plus(bounty)
+}
+
 // What this season will do to the stores.
-pub fn Reign.forecast(self) -> Stores { @memo.effect().plus(upkeep) }
+pub fn Reign.forecast(self) -> Stores { ordinary_season(@memo) }
 
 // The Office obeys this copy for a season. Then, if it still stands, the next copy is made.
 pub fn Reign.pass_season(edit self) -> List<Event> {
@@ -95,7 +103,8 @@ pub fn Reign.pass_season(edit self) -> List<Event> {
   @memo = before.copied(edit rng)
   var events = page_events(before, @memo)
   if season_of(@copy_number) is :spring {
-    @dabs = min(@dabs + dabs_per_year, bottle_size)
+    extra = ruling_creed(@memo)?.dabs else 0
+    @dabs = min(@dabs + dabs_per_year + extra, bottle_size)
     events.push(:fluid_issued)
   }
 
@@ -110,6 +119,9 @@ fn page_events(before: Memo, after: Memo) -> List<Event> {
     if now.sense != was.sense { events.push(:misread(change)) }
     if now.is_sacred() and not was.is_sacred() { events.push(:hallowed(change)) }
   }
+
+  ruler = ruling_creed(after)
+  if ruler != ruling_creed(before) { events.push(:new_ruler(ruler)) }
 
   events
 }

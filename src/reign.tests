@@ -1,3 +1,4 @@
+import ./pages { with_errors }
 import ./word { Damage }
 
 test "the founding memo is obeyed, and upkeep is paid" {
@@ -83,4 +84,16 @@ test "restoring a sacred word causes revolt, and rescuing one doesn't" {
   var shaky = Reign { ..reign_with(sacred), stores: Stores { food: 9, money: 9, loyalty: 30 } }
   _ = shaky.apply(:restore, payee)
   expect shaky.outcome == :fell(:loyalty)
+}
+
+test "a ruling creed brings its blessing" {
+  (young, old_enough) = (11, 12)
+  wild = ["stag", "ram", "cows"]
+  expect ordinary_season(with_errors(Memo {}, wild, old_enough))
+    == ordinary_season(with_errors(Memo {}, wild, young)).plus(Stores { food: 3 })
+
+  college = with_errors(Memo {}, ["stars", "brain", "charts"], young)
+  var reign = Reign { fate: 1, copy_number: 4, memo: college, dabs: 0 }
+  expect reign.pass_season().any(event => event == :new_ruler(:lore))
+  expect reign.dabs == 4
 }

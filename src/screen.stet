@@ -1,4 +1,5 @@
 // What the Keeper sees each season: the page, what it does, and what is about to happen to it.
+import ./creed { Creed, creed_at, ruling_creed, words_to_rule }
 import ./memo { Part, Place, places }
 import ./prose { paragraph }
 import ./reign { Event, Refusal, Reign, Remedy, last_copy, revolt_cost, season_of, upkeep, year_of }
@@ -30,6 +31,11 @@ pub fn season(reign: Reign) -> Text {
   }
 
   out += change_row("     Upkeep of ten thousand employees", upkeep)
+  if ruling_creed(reign.memo) is some(ruler) {
+    perk = if ruler.bounty == Stores {} { ": {ruler.blessing()}" } else { "" }
+    out += change_row("     {capitalized(ruler.title)} rules{perk}", ruler.bounty)
+  }
+
   out += change_row("This season", reign.forecast())
   out += row("In store", store => "{reign.stores.amount(store)}")
   out + wearing(reign) + "\n" + nearly_sacred(reign) + "Correction fluid: {dabs(reign.dabs)}.\n"
@@ -120,9 +126,24 @@ pub fn explanation(reign: Reign, department: Department) -> Text {
   for part in Part.all {
     place = Place { department, part }
     word = reign.memo.word(place)
-    if not word.is_error() { continue }
-    status = if word.is_sacred() { "is sacred" } else { "will be sacred at {sacred_age}" }
-    out += "'{reign.memo.spelling(place)}' has stood for {word.age.with_noun("copy", "copies")}, and {status}.\n"
+    creed = creed_at(reign.memo, place) else continue
+    status = if word.is_sacred() { "is" } else { "will be" }
+    age = word.age.with_noun("copy", "copies")
+    out += "'{reign.memo.spelling(place)}' has stood for {age}, and {status} sacred to {creed.title}.\n"
+  }
+
+  out
+}
+
+// Lists each creed's errors, with those that are sacred in capitals.
+pub fn creeds(reign: Reign) -> Text {
+  var out = "The creed with the most sacred words rules, if it has at least {words_to_rule}.\n"
+  for creed in Creed.all {
+    held = places.filter(place => creed_at(reign.memo, place) == creed)
+    words = held.map(place => reign.memo.printed_word(place)).join(" ")
+    crown = if ruling_creed(reign.memo) == creed { " RULES" } else { "" }
+    out += "  {capitalized(creed.title)}{crown} ({creed.blessing()})\n"
+    if not held.is_empty() { out += paragraph(words, "      ") }
   }
 
   out
@@ -136,6 +157,9 @@ pub fn news(event: Event) -> Text {
     :hallowed(change) => "Nobody now doubts '{change.was.upper_ascii()}'. It has become sacred."
     :revolt(change) => "You paint out '{change.was.upper_ascii()}': \"{change.reading.sentence()}\" REVOLT! Desks are "
       + "piled across the stairs, and your effigy is laminated. Loyalty -{revolt_cost}."
+    :new_ruler(some(creed)) =>
+      "{capitalized(creed.title)} now rules the Office: {creed.blessing()}."
+    :new_ruler(none) => "No creed now rules the Office."
     :fluid_issued => "Stationery issues the year's correction fluid."
   })
 }
