@@ -23,6 +23,7 @@ pub fn Game.answer(edit self, line: Str) -> Text {
     :why(department) => screen.explanation(@reign, department)
     :show_memo => screen.season(@reign)
     :show_creeds => screen.creeds(@reign)
+    :show_omens => screen.omens(@reign)
     :help => "{manual.help}\n"
     :quit => {
       @has_quit = true

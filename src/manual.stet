@@ -16,6 +16,7 @@ pub const help = """
     rescue WORD, or r    clean a damaged word, and keep its meaning (1 dab)
     restore WORD         put the Founder's word back in place of an error (2)
     why N                trace what sentence N does to its two words
+    omens                trace what the coming disasters will cost
     creeds               see which way of life your errors are founding
     memo                 show the page again
     quit                 abdicate
@@ -27,4 +28,6 @@ pub const help = """
     A sentence with an error is starred. An error that stands for 12 copies is
     SACRED: it smudges half as often, and restoring it costs 30 loyalty in
     revolt. Rescuing it offends nobody. Sacred words found creeds.
+    A disaster comes each year. Audits fine errors that are not yet sacred, and
+    schisms feed on sacred words outside the ruling creed.
   """

@@ -13,6 +13,7 @@ pub type Order =
   | why(Department)
   | show_memo
   | show_creeds
+  | show_omens
   | help
   | quit
 
@@ -47,6 +48,7 @@ pub fn parse(line: Str) -> Order {
     ["why" | "w", number] => :why(sentence(number))
     ["memo" | "m"] => :show_memo
     ["creeds"] => :show_creeds
+    ["omens"] => :show_omens
     ["help" | "?"] => :help
     ["quit"] => :quit
     else => fail Mistake.unknown_order

@@ -1,10 +1,11 @@
 // The rules of a reign: each season the Office obeys the page, and then the page is copied.
 import random
 import ./creed { Creed, ruling_creed }
+import ./disaster { Disaster, disaster_of_year }
 import ./memo { Memo, Place, changed_fairly, places }
 import ./stores { Store, Stores }
 import ./vocabulary { Reading }
-import ./word { Word }
+import ./word { Word, damaged_copies }
 
 pub const last_copy = 100
 
@@ -22,6 +23,10 @@ pub const bottle_size = 6
 
 // The loyalty that it costs to restore a sacred word.
 pub const revolt_cost = 30
+
+// How many copies ahead a disaster can be seen. Any further, and a word that is still clean
+// could turn in time to change its cost, so the omen would lie.
+const foresight = damaged_copies
 
 // Seasons are counted by the copy that is in force.
 pub type CopyNumber = Int where 1 <= it <= last_copy
@@ -42,6 +47,7 @@ pub type Event =
   | restored(Change)
   | hallowed(Change)  // An error has become sacred.
   | revolt(Change)    // A sacred error was restored.
+  | struck(Disaster, cost: Int)
   | new_ruler(Creed?)
   | fluid_issued
 
@@ -74,8 +80,25 @@ pub fn ordinary_season(page: Memo) -> Stores {
   page.effect().plus(upkeep).plus(bounty)
 }
 
+// The disasters that can be seen coming, soonest first, including any that strikes this season.
+pub fn Reign.omens(self) -> List<Disaster> {
+  year = year_of(@copy_number)
+  horizon = min(@copy_number + foresight, last_copy)
+  [year, year + 1]
+    .filter_map(each_year => disaster_of_year(@fate, each_year))
+    .filter(omen => @copy_number <= omen.copy_number <= horizon)
+}
+
+pub fn Reign.disaster_now(self) -> Disaster? {
+  due = try disaster_of_year(@fate, year_of(@copy_number))
+  if due.copy_number == @copy_number { due } else { none }
+}
+
 // What this season will do to the stores.
-pub fn Reign.forecast(self) -> Stores { ordinary_season(@memo) }
+pub fn Reign.forecast(self) -> Stores {
+  loss = @disaster_now().map(due => due.effect(@memo)) else Stores {}
+  ordinary_season(@memo).plus(loss)
+}
 
 // The Office obeys this copy for a season. Then, if it still stands, the next copy is made.
 pub fn Reign.pass_season(edit self) -> List<Event> {
@@ -86,22 +109,24 @@ pub fn Reign.pass_season(edit self) -> List<Event> {
       == min((old @stores).amount(store) + (old self).forecast().amount(store), store_limit)
   }
 
+  var events = List<Event>()
+  if @disaster_now() is some(due) { events.push(:struck(due, due.cost(@memo))) }
   @stores = @stores.plus(@forecast()).at_most(store_limit)
   if @stores.exhausted() is some(store) {
     @outcome = :fell(store)
-    return []
+    return events
   }
 
   if @copy_number == last_copy {
     @outcome = :survived
-    return []
+    return events
   }
 
   before = @memo
   @copy_number += 1
   var rng = random.stream(@fate, @copy_number)
   @memo = before.copied(edit rng)
-  var events = page_events(before, @memo)
+  events.append(page_events(before, @memo))
   if season_of(@copy_number) is :spring {
     extra = ruling_creed(@memo)?.dabs else 0
     @dabs = min(@dabs + dabs_per_year + extra, bottle_size)

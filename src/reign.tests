@@ -97,3 +97,19 @@ test "a ruling creed brings its blessing" {
   expect reign.pass_season().any(event => event == :new_ruler(:lore))
   expect reign.dabs == 4
 }
+
+test "a disaster is seen three copies ahead, and costs what the page then foretells" (fate: u64) {
+  var reign = Reign(fate), foretold = Map<Int, List<Int>>()
+  while not reign.is_over() {
+    now = reign.copy_number
+    for omen in reign.omens() {
+      cost = omen.cost(reign.memo.ripened(omen.copy_number - now))
+      foretold.get_or_insert(omen.copy_number, []).push(cost)
+    }
+
+    for event in reign.pass_season() {
+      :struck(_, cost) = event else continue
+      expect foretold.get(now) == [cost, cost, cost, cost]
+    }
+  }
+}

@@ -1,5 +1,6 @@
 // What the Keeper sees each season: the page, what it does, and what is about to happen to it.
 import ./creed { Creed, creed_at, ruling_creed, words_to_rule }
+import ./disaster { hazard_of }
 import ./memo { Part, Place, places }
 import ./prose { paragraph }
 import ./reign { Event, Refusal, Reign, Remedy, last_copy, revolt_cost, season_of, upkeep, year_of }
@@ -36,9 +37,42 @@ pub fn season(reign: Reign) -> Text {
     out += change_row("     {capitalized(ruler.title)} rules{perk}", ruler.bounty)
   }
 
+  if reign.disaster_now() is some(due) {
+    out += change_row("   ! {due.hazard.title.upper_ascii()} STRIKES", due.effect(reign.memo))
+  }
+
   out += change_row("This season", reign.forecast())
   out += row("In store", store => "{reign.stores.amount(store)}")
-  out + wearing(reign) + "\n" + nearly_sacred(reign) + "Correction fluid: {dabs(reign.dabs)}.\n"
+  out += wearing(reign) + "\n" + looming(reign) + nearly_sacred(reign)
+  out + "Correction fluid: {dabs(reign.dabs)}.\n"
+}
+
+fn looming(reign: Reign) -> Text {
+  var out = ""
+  for omen in reign.omens() {
+    copies = omen.copy_number - reign.copy_number
+    if copies == 0 { continue }
+    cost = omen.effect(reign.memo.ripened(copies)).describe()
+    out += "Omen: {omen.hazard.title} ({how_soon(copies)}). If you do nothing, it costs {cost}.\n"
+  }
+
+  out
+}
+
+// Traces the cost of each coming disaster to the page as it will be by then.
+pub fn omens(reign: Reign) -> Text {
+  var out = ""
+  for omen in reign.omens() {
+    page = reign.memo.ripened(omen.copy_number - reign.copy_number)
+    out += row("{capitalized(omen.hazard.title)}, at copy {omen.copy_number}", store => store.name)
+    for cause in omen.causes(page) {
+      out += change_row("  {cause.label}", omen.hazard.store.by(-cause.cost))
+    }
+
+    out += change_row("  In all, if you do nothing", omen.effect(page))
+  }
+
+  if out.is_empty() { "The auguries are quiet.\n" } else { out }
 }
 
 // Gives a last chance to restore an error in peace.
@@ -123,6 +157,11 @@ pub fn explanation(reign: Reign, department: Department) -> Text {
     out += change_row("Founder's: {founding.sentence()}", founding.effect())
   }
 
+  if hazard_of(noun) is some((hazard, influence)) {
+    cost = influence * factor
+    out += "This reading makes {hazard.title} cost {cost.abs()} {if cost > 0 { "more" } else { "less" }}.\n"
+  }
+
   for part in Part.all {
     place = Place { department, part }
     word = reign.memo.word(place)
@@ -160,6 +199,8 @@ pub fn news(event: Event) -> Text {
     :new_ruler(some(creed)) =>
       "{capitalized(creed.title)} now rules the Office: {creed.blessing()}."
     :new_ruler(none) => "No creed now rules the Office."
+    :struck(due, cost) =>
+      "{capitalized(due.hazard.title)} came, and cost {cost} {due.hazard.store.name}."
     :fluid_issued => "Stationery issues the year's correction fluid."
   })
 }

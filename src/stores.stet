@@ -13,6 +13,15 @@ pub fn Stores.amount(self, store: Store) -> Int {
   }
 }
 
+// A change to this store alone.
+pub fn Store.by(self, amount: Int) -> Stores {
+  match self {
+    :food => Stores { food: amount }
+    :money => Stores { money: amount }
+    :loyalty => Stores { loyalty: amount }
+  }
+}
+
 pub fn Stores.plus(self, other: Stores) -> Stores {
   Stores {
     food: @food + other.food,
