@@ -4,6 +4,7 @@ import ./disaster { hazard_of }
 import ./memo { Part, Place, places }
 import ./prose { paragraph }
 import ./reign { Event, Refusal, Reign, Remedy, last_copy, revolt_cost, season_of, upkeep, year_of }
+import ./scenes { scene }
 import ./stores { Store, Stores, signed }
 import ./vocabulary { Department, capitalized }
 import ./word { sacred_age }
@@ -157,6 +158,7 @@ pub fn explanation(reign: Reign, department: Department) -> Text {
     out += change_row("Founder's: {founding.sentence()}", founding.effect())
   }
 
+  out += paragraph(scene(reading))
   if hazard_of(noun) is some((hazard, influence)) {
     cost = influence * factor
     out += "This reading makes {hazard.title} cost {cost.abs()} {if cost > 0 { "more" } else { "less" }}.\n"
@@ -189,7 +191,16 @@ pub fn creeds(reign: Reign) -> Text {
 }
 
 pub fn news(event: Event) -> Text {
-  paragraph(match event {
+  story = match event {
+    :misread(change) | :restored(change) => paragraph(scene(change.reading), "    ")
+    else => ""
+  }
+
+  paragraph(headline(event)) + story
+}
+
+fn headline(event: Event) -> Text {
+  match event {
     :misread(change) => "'{change.was}' has turned: \"{change.reading.sentence()}\""
     :rescued(change) => "You touch up '{change.was}': \"{change.reading.sentence()}\""
     :restored(change) => "You paint out '{change.was}': \"{change.reading.sentence()}\""
@@ -202,5 +213,5 @@ pub fn news(event: Event) -> Text {
     :struck(due, cost) =>
       "{capitalized(due.hazard.title)} came, and cost {cost} {due.hazard.store.name}."
     :fluid_issued => "Stationery issues the year's correction fluid."
-  })
+  }
 }
