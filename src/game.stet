@@ -1,4 +1,5 @@
 // One sitting at the Keeper's desk: takes the lines that are typed, and returns what to print.
+import ./deputy
 import ./manual
 import ./orders { Mending }
 import ./prose { paragraph }
@@ -7,7 +8,11 @@ import ./screen
 
 pub type Game { seed: u64, reign: Reign, has_quit: Bool = false }
 
-pub fn Game.new(seed: u64) -> Game { Game { seed, reign: Reign(seed) } }
+pub fn Game.new(seed: u64) -> Game {
+  claim result.reign == Reign(result.reign.fate) and deputy.deputy_survives(result.reign.fate)
+
+  Game { seed, reign: Reign(deputy.survivable_fate(seed)) }
+}
 
 pub fn Game.is_over(self) -> Bool { @has_quit or @reign.is_over() }
 
@@ -16,9 +21,13 @@ pub fn Game.opening(self) -> Text {
 }
 
 pub fn Game.answer(edit self, line: Str) -> Text {
+  require not @is_over()
+
   order = orders.parse(line) catch mistake { return paragraph(mistake.message) }
   match order {
-    :next(seasons) => @pass_seasons(seasons)
+    :next(seasons) => @pass_seasons(seasons, is_delegated: false)
+    :delegate(seasons) => @pass_seasons(seasons, is_delegated: true)
+    :hint => screen.hint(@reign, deputy.advice(@reign))
     :mend(mending) => @mend(mending)
     :why(department) => screen.explanation(@reign, department)
     :show_memo => screen.season(@reign)
@@ -32,10 +41,11 @@ pub fn Game.answer(edit self, line: Str) -> Text {
   }
 }
 
-fn Game.pass_seasons(edit self, seasons: Int) -> Text {
+fn Game.pass_seasons(edit self, seasons: Int, is_delegated: Bool) -> Text {
   var out = ""
   for _ in 0..seasons {
-    for event in @reign.pass_season() { out += screen.news(event) }
+    events = if is_delegated { deputy.serve_season(edit @reign) } else { @reign.pass_season() }
+    for event in events { out += screen.news(event) }
     if @reign.is_over() { break }
   }
 

@@ -78,14 +78,14 @@ test "a word can be named as it is read or as it is printed" {
 }
 
 test "a sacred word is only restored if the Keeper insists" {
-  var game = Game(3)
+  var game = Game(1)  // Left alone, this reign lasts long enough to have a sacred word.
   place = play_until(edit game, word => word.is_sacred())
   before = game.reign
   name = before.memo.spelling(place)
   expect game.answer("restore {name}").contains("means revolt")
   expect game.reign == before
   expect game.answer("restore {name} anyway").contains("REVOLT!")
-  expect game.reign.stores.loyalty == before.stores.loyalty - 30
+  expect game.reign.stores.loyalty == before.stores.loyalty - 40
 }
 
 test "the Keeper is told when the fluid has run out" {
@@ -96,4 +96,15 @@ test "the Keeper is told when the fluid has run out" {
   }
 
   expect answer == "That takes 1 dab, and you have 0. More is issued each spring.\n"
+}
+
+test "a player who types every hint reaches the hundredth copy" (seed: u64) {
+  set_time_limit(120s)
+  var game = Game(seed)
+  while not game.is_over() {
+    (_, some(order)) = game.answer("hint").cut_text("type: ") else panic("no order in the hint")
+    _ = game.answer(order)
+  }
+
+  expect game.reign.outcome == :survived and game.reign.copy_number == 100
 }

@@ -18,6 +18,8 @@ pub const help = """
     why N                trace what sentence N does to its two words
     omens                trace what the coming disasters will cost
     creeds               see which way of life your errors are founding
+    hint                 ask what your deputy would do
+    deputy N             hand your deputy the brush for N seasons
     memo                 show the page again
     quit                 abdicate
 
@@ -26,7 +28,7 @@ pub const help = """
     A word is damaged for three copies. In the fourth, it is read as another.
     You are issued 3 dabs of fluid each spring. The bottle holds 6.
     A sentence with an error is starred. An error that stands for 12 copies is
-    SACRED: it smudges half as often, and restoring it costs 30 loyalty in
+    SACRED: it smudges half as often, and restoring it costs 40 loyalty in
     revolt. Rescuing it offends nobody. Sacred words found creeds.
     A disaster comes each year. Audits fine errors that are not yet sacred, and
     schisms feed on sacred words outside the ruling creed.

@@ -86,7 +86,7 @@ pub fn Memo.printed_sentence(self, department: Department) -> Text {
 
 // On average, the copier smudges a clean word once in this many copies. A sacred word is
 // handled with care, and is smudged half as often.
-const copies_per_smudge = 16
+const copies_per_smudge = 18
 
 // It draws the same numbers whatever the word is, so that rescuing one word doesn't change the luck
 // of the others.

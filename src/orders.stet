@@ -10,6 +10,8 @@ pub data Mending { remedy: Remedy, name: Text, is_insisting: Bool = false }
 pub type Order =
   | next(Seasons)
   | mend(Mending)
+  | delegate(Seasons)
+  | hint
   | why(Department)
   | show_memo
   | show_creeds
@@ -49,6 +51,9 @@ pub fn parse(line: Str) -> Order {
     ["memo" | "m"] => :show_memo
     ["creeds"] => :show_creeds
     ["omens"] => :show_omens
+    ["hint" | "h"] => :hint
+    ["deputy"] => :delegate(1)
+    ["deputy", count] => :delegate(seasons(count))
     ["help" | "?"] => :help
     ["quit"] => :quit
     else => fail Mistake.unknown_order

@@ -12,9 +12,9 @@ pub const last_copy = 100
 pub const store_limit = 150
 
 // What ten thousand employees use up each season, whatever the memo says.
-pub const upkeep = Stores { food: -5, money: -3, loyalty: -4 }
+pub const upkeep = Stores { food: -4, money: -2, loyalty: -4 }
 
-const starting_stores = Stores { food: 70, money: 70, loyalty: 70 }
+const starting_stores = Stores { food: 80, money: 80, loyalty: 80 }
 
 pub const dabs_per_year = 3
 
@@ -22,7 +22,7 @@ pub const dabs_per_year = 3
 pub const bottle_size = 6
 
 // The loyalty that it costs to restore a sacred word.
-pub const revolt_cost = 30
+pub const revolt_cost = 40
 
 // How many copies ahead a disaster can be seen. Any further, and a word that is still clean
 // could turn in time to change its cost, so the omen would lie.
@@ -180,7 +180,7 @@ pub fn Reign.apply(edit self, remedy: Remedy, place: Place) -> Event {
 
   // Restoring a sacred word causes revolt. No other use of the brush touches the stores.
   spec is_sacrilege = remedy is :restore and target.sense != 0 and target.age >= 12
-  spec lost = Stores { loyalty: if is_sacrilege { 30 } else { 0 } }
+  spec lost = Stores { loyalty: if is_sacrilege { 40 } else { 0 } }
   claim if succeeds { (result is :revolt(_)) == is_sacrilege }
   claim if succeeds { @stores == (old @stores).minus(lost) }
 

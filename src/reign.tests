@@ -5,21 +5,21 @@ test "the founding memo is obeyed, and upkeep is paid" {
   var reign = Reign(1)
   _ = reign.pass_season()
   expect reign.copy_number == 2
-  expect reign.stores == Stores { food: 74, money: 72, loyalty: 72 }
+  expect reign.stores == Stores { food: 85, money: 83, loyalty: 82 }
 }
 
 test "a store holds no more than its limit" {
   var reign = Reign { fate: 1, stores: Stores { food: 149, money: 1, loyalty: 150 } }
   _ = reign.pass_season()
-  expect reign.stores == Stores { food: 150, money: 3, loyalty: 150 }
+  expect reign.stores == Stores { food: 150, money: 4, loyalty: 150 }
 }
 
 test "the Office falls when a store reaches zero, even in the last season" {
-  // "Pay the stag" takes two more from the treasury than "Pay the staff".
-  page = Memo {}.with_word(places[1], Word { sense: 1 })
-  for (money, outcome) in [(0, Outcome.fell(:money)), (1, Outcome.survived)] {
-    stores = Stores { food: 9, money, loyalty: 9 }
+  page = with_errors(Memo {}, ["stag", "cows"])
+  for (money, outcome) in [(5, Outcome.fell(:money)), (6, Outcome.survived)] {
+    stores = Stores { food: 99, money, loyalty: 99 }
     var reign = Reign { fate: 1, copy_number: 100, memo: page, stores }
+    expect reign.forecast().money == -5
     _ = reign.pass_season()
     expect reign.outcome == outcome
     expect reign.memo == page
@@ -77,11 +77,11 @@ test "restoring a sacred word causes revolt, and rescuing one doesn't" {
   sacred = Word { sense: 1, age: 12, damage: Damage { toward: 2, wear: 1 } }
   var reign = reign_with(sacred)
   expect reign.apply(:rescue, payee) is :rescued(_)
-  expect reign.stores.loyalty == 70 and reign.memo.word(payee).is_sacred()
+  expect reign.stores.loyalty == 80 and reign.memo.word(payee).is_sacred()
   expect reign.apply(:restore, payee) is :revolt(_)
   expect reign.stores.loyalty == 40 and not reign.is_over()
 
-  var shaky = Reign { ..reign_with(sacred), stores: Stores { food: 9, money: 9, loyalty: 30 } }
+  var shaky = Reign { ..reign_with(sacred), stores: Stores { food: 9, money: 9, loyalty: 40 } }
   _ = shaky.apply(:restore, payee)
   expect shaky.outcome == :fell(:loyalty)
 }

@@ -1,5 +1,6 @@
 // What the Keeper sees each season: the page, what it does, and what is about to happen to it.
 import ./creed { Creed, creed_at, ruling_creed, words_to_rule }
+import ./deputy { Advice }
 import ./disaster { hazard_of }
 import ./memo { Part, Place, places }
 import ./prose { paragraph }
@@ -108,6 +109,12 @@ fn dabs(count: Int) -> Text { count.with_noun("dab", "dabs") }
 // Where things stand after the Keeper has used the brush.
 pub fn outlook(reign: Reign) -> Text {
   "This season: {reign.forecast().describe()}. Fluid left: {dabs(reign.dabs)}.\n"
+}
+
+pub fn hint(reign: Reign, advice: Advice?) -> Text {
+  given = advice else return "Your deputy would let the page ripen, and type: next\n"
+  insistence = if reign.would_cause_revolt(given.remedy, given.place) { " anyway" } else { "" }
+  "Your deputy would type: {given.remedy.name} {reign.memo.spelling(given.place)}{insistence}\n"
 }
 
 pub fn refusal(reign: Reign, remedy: Remedy, place: Place, reason: Refusal) -> Text {

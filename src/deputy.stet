@@ -1,0 +1,104 @@
+// The Keeper's deputy, who knows only what is on the screen: the page, the stores and the omens.
+//
+// The deputy also vouches for each new reign, by playing it through before the player sees it.
+import random
+import ./memo { Place, places }
+import ./reign { Event, Reign, Remedy, last_copy, ordinary_season, season_of, store_limit }
+import ./stores { Store }
+import ./word { damaged_copies }
+
+pub data Advice { remedy: Remedy, place: Place }
+
+// How many seasons past the omens the deputy supposes that the page will go on as it is.
+const horizon = 10
+
+// How much worry a dab has to relieve before it is worth spending.
+const worry_per_dab = 1500
+
+// This outweighs any worry about stores that are merely low.
+const fear_of_falling = 1_000_000
+
+// How bad things will look if nothing more is done. A shortfall counts as its square, so the deputy
+// will trade a store that is plentiful for one that is scarce.
+fn worry(reign: Reign) -> Int {
+  seasons_left = last_copy - reign.copy_number + 1
+  foreseen = min(seasons_left, damaged_copies + 1)
+  var stores = reign.stores, fear = 0
+  for ahead in 0..foreseen {
+    page = reign.memo.ripened(ahead)
+    var change = ordinary_season(page)
+    for omen in reign.omens() {
+      if omen.copy_number == reign.copy_number + ahead { change = change.plus(omen.effect(page)) }
+    }
+
+    stores = stores.plus(change).at_most(store_limit)
+    if stores.exhausted() is not none { fear += fear_of_falling }
+  }
+
+  drift = ordinary_season(reign.memo.ripened(foreseen))
+  later = stores.plus(drift.times(min(seasons_left - foreseen, horizon)))
+  fear + Store.all.sum(store => max(store_limit + 50 - later.amount(store), 0).pow(2))
+}
+
+// The best use of the brush just now, or none if the page is best left to ripen.
+pub fn advice(reign: Reign) -> Advice? {
+  require not reign.is_over()
+  claim if result is some(given) { reign.refusal(given.remedy, given.place) is none }
+
+  // A rescue can wait until the last moment, unless the fluid is about to dry up in the bottle.
+  has_spare_fluid = season_of(reign.copy_number) is :winter and reign.dabs > 3
+  price = if has_spare_fluid { 1 } else { worry_per_dab }
+  var best: Advice? = none, least_worry = worry(reign)
+  for place in places {
+    for remedy in Remedy.all {
+      can_wait = remedy is :rescue and reign.memo.word(place).ripe_sense() is none
+      if can_wait and not has_spare_fluid { continue }
+
+      var trial = reign
+      _ = trial.apply(remedy, place) catch _ { continue }
+      if trial.is_over() { continue }
+      total = worry(trial) + remedy.dabs * price
+      if total < least_worry {
+        best = Advice { remedy, place }
+        least_worry = total
+      }
+    }
+  }
+
+  best
+}
+
+// Follows all of the deputy's advice for this copy, and then passes the season.
+pub fn serve_season(edit reign: Reign) -> List<Event> {
+  require not reign.is_over()
+
+  var events = List<Event>()
+  while advice(reign) is some(given) {
+    events.push(reign.apply(given.remedy, given.place) catch _ { panic("advice is never refused") })
+  }
+
+  events + reign.pass_season()
+}
+
+pub fn deputy_survives(fate: u64) -> Bool {
+  var reign = Reign(fate)
+  while not reign.is_over() { _ = serve_season(edit reign) }
+  reign.outcome is :survived
+}
+
+// A test shows that the deputy survives this fate, so the search below always has an answer.
+const fate_of_last_resort: u64 = 1
+
+// Draws fates from the seed until it finds one that the deputy survives.
+pub fn survivable_fate(seed: u64, attempts: Size = 20) -> u64 {
+  claim deputy_survives(result)
+
+  var rng = random.new(seed)
+  for _ in 0..attempts {
+    fate = rng.next()
+    if deputy_survives(fate) { return fate }
+  }
+
+  if not deputy_survives(fate_of_last_resort) { panic("the fate of last resort can be survived") }
+  fate_of_last_resort
+}
