@@ -1,17 +1,18 @@
 // One sitting at the Keeper's desk: takes the lines that are typed, and returns what to print.
+import ./chronicle { Chronicle, seasons_per_age }
 import ./deputy
 import ./manual
 import ./orders { Mending }
 import ./prose { paragraph }
-import ./reign { Reign }
+import ./reign { Event, Reign }
 import ./screen
 
-pub type Game { seed: u64, reign: Reign, has_quit: Bool = false }
+pub type Game { seed: u64, reign: Reign, chronicle: Chronicle, has_quit: Bool = false }
 
 pub fn Game.new(seed: u64) -> Game {
   claim result.reign == Reign(result.reign.fate) and deputy.deputy_survives(result.reign.fate)
 
-  Game { seed, reign: Reign(deputy.survivable_fate(seed)) }
+  Game { seed, reign: Reign(deputy.survivable_fate(seed)), chronicle: Chronicle() }
 }
 
 pub fn Game.is_over(self) -> Bool { @has_quit or @reign.is_over() }
@@ -33,6 +34,8 @@ pub fn Game.answer(edit self, line: Str) -> Text {
     :show_memo => screen.season(@reign)
     :show_creeds => screen.creeds(@reign)
     :show_omens => screen.omens(@reign)
+    :show_chronicle if @chronicle.ages.is_empty() => "The first age has not yet ended.\n"
+    :show_chronicle => @chronicle.ages.map(age => age.account).join("\n")
     :help => "{manual.help}\n"
     :quit => {
       @has_quit = true
@@ -44,12 +47,15 @@ pub fn Game.answer(edit self, line: Str) -> Text {
 fn Game.pass_seasons(edit self, seasons: Int, is_delegated: Bool) -> Text {
   var out = ""
   for _ in 0..seasons {
+    ends_age = @reign.copy_number % seasons_per_age == 0
     events = if is_delegated { deputy.serve_season(edit @reign) } else { @reign.pass_season() }
-    for event in events { out += screen.news(event) }
+    for event in events { out += @announce(event) }
+    if ends_age or @reign.is_over() { out += @close_age() }
     if @reign.is_over() { break }
   }
 
-  out + "\n" + @view()
+  gap = if out.is_empty() or out.ends_with("\n\n") { "" } else { "\n" }
+  out + gap + @view()
 }
 
 fn Game.mend(edit self, mending: Mending) -> Text {
@@ -65,8 +71,17 @@ fn Game.mend(edit self, mending: Mending) -> Text {
     return screen.refusal(@reign, remedy, place, refusal)
   }
 
-  screen.news(event) + if @reign.is_over() { "\n" + @view() } else { screen.outlook(@reign) }
+  news = @announce(event)
+  if not @reign.is_over() { return news + screen.outlook(@reign) }
+  news + @close_age() + @view()
 }
+
+fn Game.announce(edit self, event: Event) -> Text {
+  @chronicle.witness(event)
+  screen.news(event)
+}
+
+fn Game.close_age(edit self) -> Text { "\n{@chronicle.close_age(@reign)}\n" }
 
 fn Game.view(self) -> Text {
   match @reign.outcome {

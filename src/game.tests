@@ -108,3 +108,14 @@ test "a player who types every hint reaches the hundredth copy" (seed: u64) {
 
   expect game.reign.outcome == :survived and game.reign.copy_number == 100
 }
+
+test "the chronicle has an age for every ten seasons, and for the part of one that ends in a fall" {
+  var game = Game(1)
+  expect game.answer("chronicle") == "The first age has not yet ended.\n"
+  expect not game.answer("deputy 9").contains("FIRST AGE")
+  expect game.answer("deputy").contains("THE FIRST AGE")
+  expect game.answer("chronicle").contains("THE FIRST AGE")
+
+  _ = game.answer(each("deputy 100", "next 100"))
+  expect game.chronicle.ages.size == game.reign.copy_number.ceil_div(10)
+}

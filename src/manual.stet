@@ -20,6 +20,7 @@ pub const help = """
     creeds               see which way of life your errors are founding
     hint                 ask what your deputy would do
     deputy N             hand your deputy the brush for N seasons
+    chronicle            read the ages so far
     memo                 show the page again
     quit                 abdicate
 

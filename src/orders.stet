@@ -16,6 +16,7 @@ pub type Order =
   | show_memo
   | show_creeds
   | show_omens
+  | show_chronicle
   | help
   | quit
 
@@ -54,6 +55,7 @@ pub fn parse(line: Str) -> Order {
     ["hint" | "h"] => :hint
     ["deputy"] => :delegate(1)
     ["deputy", count] => :delegate(seasons(count))
+    ["chronicle"] => :show_chronicle
     ["help" | "?"] => :help
     ["quit"] => :quit
     else => fail Mistake.unknown_order

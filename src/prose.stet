@@ -9,5 +9,12 @@ pub fn paragraph(text: Str, indent: Str = "") -> Text {
   rows.map(row => "{indent}{row}\n").join("")
 }
 
+// Joins items as in "a, b and c".
+pub fn listed(items: [Text]) -> Text {
+  if items.size < 2 { return items.join("") }
+  "{items[..items.size - 1].join(", ")} and {items[items.size - 1]}"
+}
+
+expect listed(["a"]) == "a" and listed(["a", "b", "c"]) == "a, b and c"
 expect paragraph("a b", "  ") == "  a b\n"
 expect paragraph("word ".repeat(20)).lines().map(line => line.size) == [74, 24]

@@ -1,0 +1,190 @@
+// The solemn record of a reign, written an age at a time.
+import ./creed { Creed, ruling_creed }
+import ./disaster { Disaster, Hazard }
+import ./memo { Memo, Place }
+import ./prose { listed, paragraph }
+import ./reign { Event, Reign }
+import ./scenes { scene }
+import ./stores { Store, Stores }
+import ./vocabulary { Reading, capitalized }
+
+pub const seasons_per_age = 10
+
+table Era | opening: Str {
+  first   | "In the beginning was the Memo, and the Memo was legible."
+  second  | "Now those who had seen the original began to take early retirement."
+  third   | "There arose a generation of clerks who knew not the Founder."
+  fourth  | "And the copier was warm, and the people gathered about it."
+  fifth   | "In those days the margins darkened, and it was thought they had always been so."
+  sixth   | "Half the toner of the world was now spent."
+  seventh | "Of this age the sources disagree, though all are copies of one another."
+  eighth  | "Now the Founder was held to be a figure of speech."
+  ninth   | "The page had by this time a slant, and the people walked likewise."
+  tenth   | "And a light blinked upon the copier, and the wise knew that the end was near."
+}
+
+pub data Age { name: Text, account: Text }
+
+pub type Chronicle {
+  pub readonly ages: List<Age> = [],
+  events: List<Event> = [],  // What has happened since the last age was written.
+
+  // What has been said already, so that the chronicle doesn't repeat itself.
+  quoted: List<Reading> = [],
+  ruler: Creed? = none,
+  fortune: Text = "",
+}
+
+pub fn Chronicle.new() -> Chronicle { Chronicle {} }
+
+pub fn Chronicle.witness(edit self, event: Event) { @events.push(event) }
+
+// Writes up the age that has just ended, and returns its account.
+pub fn Chronicle.close_age(edit self, reign: Reign) -> Text {
+  require @ages.size < Era.all.size
+
+  era = Era.all[@ages.size]
+  errors = notable_errors(@events, reign.memo)
+  namesake = errors.first_where(place => {
+    not @ages.any(age => age.name == age_name(reign.memo, place))
+  })
+
+  name = namesake.map(place => age_name(reign.memo, place)) else "the Age of Little Note"
+
+  var lines: List<Text> = [era.opening]
+  candidates = if namesake is some(place) { [place] + errors } else { errors }
+  lines.append(@quote(candidates.map(place => reign.memo.reading(place.department))))
+  lines.append(history(@events))
+
+  ruler = ruling_creed(reign.memo)
+  if ruler != @ruler { lines.push(accession(ruler)) }
+  @ruler = ruler
+
+  fortune = fortunes(reign.stores)
+  if fortune != @fortune and not reign.is_over() { lines.push(fortune) }
+  @fortune = fortune
+
+  heading = "The {era.name} age, called {name}".upper_ascii()
+  account = "  {heading}\n" + paragraph(lines.join(" "), "  | ")
+  @ages.push(Age { name, account })
+  @events.clear()
+  account
+}
+
+// The errors of this age that still stand: those that became sacred, and then the newest.
+fn notable_errors(events: [Event], page: Memo) -> List<Place> {
+  var found = List<Place>()
+  for event in events {
+    if event is :hallowed(change) and page.word(change.place).is_sacred() {
+      found.push_unique(change.place)
+    }
+  }
+
+  for event in reverse events {
+    if event is :misread(change) and page.word(change.place).is_error() {
+      found.push_unique(change.place)
+    }
+  }
+
+  found
+}
+
+// A word as the name of an age or a nation, such as "the Stag" or "the Great Weeping".
+pub fn emblem(page: Memo, place: Place) -> Text {
+  name = capitalized(page.spelling(place))
+  match place.part {
+    :noun => "the {name}"
+    :verb => "the Great {name.trim_suffix("e")}ing"
+  }
+}
+
+fn age_name(page: Memo, place: Place) -> Text { "the Age of {emblem(page, place)}" }
+
+// Quotes the first two of these readings that no age has quoted yet.
+fn Chronicle.quote(edit self, readings: [Reading]) -> List<Text> {
+  leads = ["It was written", "Also it was written"]
+  var lines = List<Text>()
+  for reading in readings {
+    if lines.size == leads.size or @quoted.has(reading) { continue }
+    lines.push("{leads[lines.size]}, \"{reading.sentence()}\" {scene(reading)}")
+    @quoted.push(reading)
+  }
+
+  lines
+}
+
+fn history(events: [Event]) -> List<Text> {
+  var lines = List<Text>(), holy = List<Text>(), defiled = List<Text>(), corrections = 0
+  for event in events {
+    match event {
+      :struck(due, cost) => lines.push(calamity(due, cost))
+      :hallowed(change) => holy.push(change.was.upper_ascii())
+      :revolt(change) => defiled.push(change.was.upper_ascii())
+      :rescued(_) | :restored(_) => corrections += 1
+      :misread(_) | :new_ruler(_) | :fluid_issued => {}
+    }
+  }
+
+  if not holy.is_empty() { lines.push("The people took for holy {listed(holy)}.") }
+  if not defiled.is_empty() {
+    lines.push(
+      "The Keeper laid the brush upon {listed(defiled)}, and there was war in the corridors."
+    )
+  } else if corrections == 0 {
+    lines.push("The Keeper's brush lay dry.")
+  }
+
+  lines
+}
+
+// The chronicle counts a disaster as heavy if it costs this much.
+const heavy_loss = 20
+
+table aftermath(hazard: Hazard, is_heavy: Bool) -> Str {
+  :flood    | false => "and wet only the bottom drawers"
+  :flood    | true  => "and the harvest went by the third-floor windows"
+  :mice     | false => "and found little, and left a complaint"
+  :mice     | true  => "and ate the grain, and the sacks, and the inventory"
+  :audit    | false => "and was shown a tidy cupboard, and departed"
+  :audit    | true  => "and there was wailing and the gnashing of receipts"
+  :takeover | false => "and was kept waiting in reception until it died"
+  :takeover | true  => "and was bought off with all but the carpets"
+  :schism   | false => "and was settled with a second kettle"
+  :schism   | true  => "and the East Wing cursed the West Wing, copying in everyone"
+  :cold     | false => "and was put down with lozenges"
+  :cold     | true  => "and all came in regardless, and none forgave it"
+}
+
+fn calamity(due: Disaster, cost: Int) -> Text {
+  "In year {due.year} came {due.hazard.title}, {aftermath(due.hazard, cost >= heavy_loss)}."
+}
+
+table accession(ruler: Creed?) -> Str {
+  none         => "And no creed had the mastery, and each floor did what was right in its own eyes."
+  some(:wild)  => "And the Wild had dominion, and there was moss upon the filing cabinets."
+  some(:faith) => "And the Faith had dominion, and the meetings were sung."
+  some(:revel) => "And the Revel had dominion, and it was always somebody's birthday."
+  some(:war)   => "And the Host had dominion, and the cubicles were crenellated."
+  some(:trade) => "And the Market had dominion, and there was a toll upon the stairs."
+  some(:lore)  => "And the College had dominion, and even the menu had footnotes."
+}
+
+table hardship(store: Store) -> Str {
+  :food    => "At its close the people were hungry, and licked the envelopes twice."
+  :money   => "At its close the treasury echoed, and pens were chained to the desks."
+  :loyalty => "At its close the people muttered, and updated their resumes."
+}
+
+table plenty(store: Store) -> Str {
+  :food    => "It is remembered for its lunches."
+  :money   => "It is remembered for its bonuses."
+  :loyalty => "It is remembered as a time when people stayed late for love."
+}
+
+// The chronicle remarks on a store that is below this.
+const lean_store = 40
+
+fn fortunes(stores: Stores) -> Str {
+  ranked = Store.all.sorted_by(store => stores.amount(store))
+  if stores.amount(ranked[0]) < lean_store { hardship(ranked[0]) } else { plenty(ranked[2]) }
+}
