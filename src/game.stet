@@ -1,6 +1,7 @@
 // One sitting at the Keeper's desk: takes the lines that are typed, and returns what to print.
 import ./chronicle { Chronicle, seasons_per_age }
 import ./deputy
+import ./ending { epilogue }
 import ./manual
 import ./orders { Mending }
 import ./prose { paragraph }
@@ -84,9 +85,6 @@ fn Game.announce(edit self, event: Event) -> Text {
 fn Game.close_age(edit self) -> Text { "\n{@chronicle.close_age(@reign)}\n" }
 
 fn Game.view(self) -> Text {
-  match @reign.outcome {
-    :reigning => screen.season(@reign)
-    :survived => "The Office has endured.\n"
-    :fell(store) => "The Office has fallen for want of {store.name}.\n"
-  }
+  if not @reign.is_over() { return screen.season(@reign) }
+  epilogue(@reign, @chronicle.ages) + "\nTo live this reign again, start with --seed {@seed}.\n"
 }

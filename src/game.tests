@@ -1,5 +1,7 @@
 // These tests know only what a player knows: the text on the screen.
+import ./ending
 import ./memo
+import ./vocabulary { Department }
 import ./word { Word }
 
 // The three numbers at the end of a row of the ledger.
@@ -118,4 +120,111 @@ test "the chronicle has an age for every ten seasons, and for the part of one th
 
   _ = game.answer(each("deputy 100", "next 100"))
   expect game.chronicle.ages.size == game.reign.copy_number.ceil_div(10)
+}
+
+test "the ending sets the last copy beside the first, whether the Office stands or falls" {
+  (order, verdict, title) = each(
+    ("deputy 100", "HAS ENDURED", "THE HUNDREDTH COPY"),
+    ("next 100", "HAS FALLEN", "THE LAST COPY"),
+  )
+  var game = Game(1)
+  shown = game.answer(order)
+  expect shown.contains(verdict)
+  expect shown.lines().any(line => line.contains("THE FIRST COPY") and line.contains(title))
+  for department in Department.all {
+    expect shown.lines().any(line => {
+      line.trim().starts_with(department.founding_reading().sentence())
+        and line.ends_with("| {game.reign.memo.printed_sentence(department)}")
+    })
+  }
+}
+
+test "different reigns found different civilizations" {
+  set_time_limit(120s)
+  var names = Set<Text>(), pages = List<memo.Memo>()
+  for seed in 0..8 {
+    var game = Game(u64(seed))
+    _ = game.answer("deputy 100")
+    page = game.reign.memo
+    names.add(ending.civilization(page))
+    for other in pages {
+      expect Department.all.count(
+        department => page.reading(department) != other.reading(department)
+      ) >= 6
+    }
+
+    pages.push(page)
+  }
+
+  expect names.size == 8
+}
+
+test "'why' traces a sentence to its words, and says where a damaged one is heading" {
+  var game = Game(1)
+  rows = game.answer("why 1").lines()[1..4].map(line => figures(line))
+  expect rows == [[0, -5, 0], [-2, 2, 4], [-2, -3, 4]]
+  expect game.answer("why 3").contains("makes the flood cost 8 less")
+
+  place = play_until(edit game, word => word.damage is not none)
+  later = game.reign.memo.ripened(3).spelling(place)
+  expect game.answer("why {Int(place.department) + 1}").contains("wearing toward '{later}'")
+}
+
+test "the words that are said to be sacred next are just those that become so" (seed: u64) {
+  set_time_limit(120s)
+  var game = Game(seed)
+  var shown = game.opening().replace("\n", " ")
+  while not game.is_over() {
+    before = game.reign.memo
+    later = game.answer("").replace("\n", " ")
+    if game.is_over() { break }
+    for place in memo.places {
+      is_hallowed = game.reign.memo.word(place).is_sacred() and not before.word(place).is_sacred()
+      expect shown.contains(" {before.spelling(place)} (next)") == is_hallowed
+    }
+
+    shown = later
+  }
+}
+
+type WordNumber = Int where 0 <= it < 24
+
+type Move =
+  | wait
+  | delegate
+  | rescue(WordNumber)
+  | restore(WordNumber)
+  | insist(WordNumber)
+  | mumble(Text)
+
+fn line_for(game: Game, move: Move) -> Text {
+  page = game.reign.memo
+  match move {
+    :wait => "next 3"
+    :delegate => "deputy 11"
+    :rescue(index) => "rescue {page.spelling(memo.places[index])}"
+    :restore(index) => "restore {page.spelling(memo.places[index])}"
+    :insist(index) => "restore {page.spelling(memo.places[index])} anyway"
+    :mumble(text) => text
+  }
+}
+
+test "whatever is typed, the answer fits a terminal, and looking costs nothing" (
+  seed: u64,
+  moves: List<Move>,
+) {
+  set_time_limit(120s)
+  looks = ["memo", "omens", "creeds", "chronicle", "hint", "help", "rescue unicorn"]
+  var game = Game(seed), shown = game.opening()
+  for move in moves {
+    shown += game.answer(line_for(game, move))
+    if game.is_over() { break }
+
+    before = game.reign
+    for look in looks { shown += game.answer(look) }
+    for number in 1..=12 { shown += game.answer("why {number}") }
+    expect game.reign == before
+  }
+
+  expect shown.lines().filter(line => line.size > 79) == []
 }

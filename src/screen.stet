@@ -2,13 +2,13 @@
 import ./creed { Creed, creed_at, ruling_creed, words_to_rule }
 import ./deputy { Advice }
 import ./disaster { hazard_of }
-import ./memo { Part, Place, places }
+import ./memo { Memo, Part, Place, places }
 import ./prose { paragraph }
 import ./reign { Event, Refusal, Reign, Remedy, last_copy, revolt_cost, season_of, upkeep, year_of }
 import ./scenes { scene }
 import ./stores { Store, Stores, signed }
 import ./vocabulary { Department, capitalized }
-import ./word { sacred_age }
+import ./word { damaged_copies, sacred_age }
 
 const label_width = 54
 const column_width = 8
@@ -54,7 +54,7 @@ fn looming(reign: Reign) -> Text {
   for omen in reign.omens() {
     copies = omen.copy_number - reign.copy_number
     if copies == 0 { continue }
-    cost = omen.effect(reign.memo.ripened(copies)).describe()
+    cost = "{omen.cost(reign.memo.ripened(copies))} {omen.hazard.store.name}"
     out += "Omen: {omen.hazard.title} ({how_soon(copies)}). If you do nothing, it costs {cost}.\n"
   }
 
@@ -83,7 +83,8 @@ fn nearly_sacred(reign: Reign) -> Text {
   for place in places {
     word = reign.memo.word(place)
     copies = sacred_age - word.age
-    if word.is_error() and 1 <= copies <= 3 {
+    is_near = 1 <= copies <= min(damaged_copies, last_copy - reign.copy_number)
+    if is_near and reign.memo.ripened(copies).word(place).is_sacred() {
       notices.push("{reign.memo.spelling(place)} ({how_soon(copies)})")
     }
   }
@@ -171,13 +172,24 @@ pub fn explanation(reign: Reign, department: Department) -> Text {
     out += "This reading makes {hazard.title} cost {cost.abs()} {if cost > 0 { "more" } else { "less" }}.\n"
   }
 
-  for part in Part.all {
-    place = Place { department, part }
-    word = reign.memo.word(place)
-    creed = creed_at(reign.memo, place) else continue
-    status = if word.is_sacred() { "is" } else { "will be" }
+  for part in Part.all { out += standing(reign.memo, Place { department, part }) }
+  out
+}
+
+// Says which creed a word belongs to, and which it would belong to if it were left to turn.
+fn standing(page: Memo, place: Place) -> Text {
+  (word, name) = (page.word(place), page.spelling(place))
+  var out = ""
+  if creed_at(page, place) is some(creed) {
     age = word.age.with_noun("copy", "copies")
-    out += "'{reign.memo.spelling(place)}' has stood for {age}, and {status} sacred to {creed.title}.\n"
+    status = if word.is_sacred() { "is" } else { "may become" }
+    out += "'{name}' has stood for {age}, and {status} sacred to {creed.title}.\n"
+  }
+
+  if word.damage is some(damage) {
+    later = page.ripened(damage.copies_left())
+    owner = creed_at(later, place)?.title else "the Founder"
+    out += "'{name}' is wearing toward '{later.spelling(place)}', a word of {owner}.\n"
   }
 
   out
