@@ -16,3 +16,19 @@
 5. I never spend fluid that I don't have, and an order that is refused costs me nothing.
 6. An error left long enough becomes sacred. Restoring it causes revolt, and nothing else does.
 7. The same seed and the same orders give the same reign.
+
+## Other rules that a player will notice
+The game's `help` gives the prices and limits. These are the rest.
+- Only a sentence's verb and noun wear. A word turns only into one that fits its legible letters.
+- A reading's effect is its verb's own effect, plus its noun's worth times 2, 1 or -1, as the verb
+  cherishes, uses or spurns it.
+- The first copy is the founding memo. The hundredth is obeyed for its season too, and can be fatal.
+- A sacred word can still wear into another, even the Founder's. That causes no revolt.
+- Restoring a sacred word has to be confirmed with `anyway`. The revolt can end the reign at once.
+- The creed with the most sacred words rules if it has three, and a tie goes to the older words.
+- Every year but the first has one disaster, foreseen three copies ahead. Each of the six kinds
+  comes four times, and grows with the years. The page can ward one off, but never profit by it.
+- The seed fixes the disasters and the copier's luck, whatever the Keeper does.
+- `next N` and `deputy N` don't stop for warnings, and the deputy will cause a revolt if it pays.
+- An age is ten seasons. A fall ends the age early, and sets the last copy beside the first.
+- The end of input is the same as `quit`. The exit code is 0 whether the Office stands or falls.
