@@ -19,10 +19,27 @@ fn ledger(shown: Str) -> List<List<Int>> {
   lines[heading + 1..=bottom].map(line => figures(line))
 }
 
-test "the rows on the screen add up, and are just what happens to the stores" (seed: u64) {
+// The order that the deputy would type now.
+fn hinted_order(edit game: Game) -> Text {
+  (_, some(order)) = game.answer("hint").cut_text("type: ") else panic("no order in the hint")
+  order.trim()
+}
+
+// Without hints a reign rarely lasts long enough for a creed to rule.
+test "the rows on the screen add up, and are just what happens to the stores" (
+  seed: u64,
+  follows_hints: Bool,
+) {
+  set_time_limit(120s)
   var game = Game(seed)
-  var rows = ledger(game.opening())
   loop {
+    while follows_hints {
+      order = hinted_order(edit game)
+      if order == "next" { break }
+      _ = game.answer(order)
+    }
+
+    rows = ledger(game.answer("memo"))
     shown = game.answer("")
     if game.is_over() { break }
     later = ledger(shown)
@@ -31,12 +48,11 @@ test "the rows on the screen add up, and are just what happens to the stores" (s
       expect rows[rows.size - 2][column] == total
       expect later[later.size - 1][column] == min(rows[rows.size - 1][column] + total, 150)
     }
-
-    rows = later
   }
 }
 
 test "a word turns just when and how the screen last warned that it would" (seed: u64) {
+  set_time_limit(120s)
   var game = Game(seed)
   var shown = game.opening()
   while not game.is_over() {
@@ -104,7 +120,7 @@ test "a player who types every hint reaches the hundredth copy" (seed: u64) {
   set_time_limit(120s)
   var game = Game(seed)
   while not game.is_over() {
-    (_, some(order)) = game.answer("hint").cut_text("type: ") else panic("no order in the hint")
+    order = hinted_order(edit game)
     _ = game.answer(order)
   }
 

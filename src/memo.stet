@@ -101,6 +101,7 @@ fn roll_smudge(place: Place, word: Word, edit rng: random.Rng) -> Sense? {
 // The next copy, made from this one.
 pub fn Memo.copied(self, edit rng: random.Rng) -> Memo {
   claim every index in 0..24 { changed_fairly(@words[index], result.words[index]) }
+  claim every index in 0..24 { wore_gradually(@words[index], result.words[index]) }
 
   var next = self
   for index in 0..24 {
@@ -127,4 +128,11 @@ pub spec fn changed_fairly(before: Word, after: Word) -> Bool {
     or (before.damage is some(damage)
       and damage.wear == damaged_copies
       and damage.toward == after.sense)
+}
+
+// Damage begins at the first stage, advances one stage in each copy, and keeps its heading.
+pub spec fn wore_gradually(before: Word, after: Word) -> Bool {
+  now = after.damage else return true
+  earlier = before.damage else return now.wear == 1
+  now.wear == earlier.wear + 1 and now.toward == earlier.toward
 }

@@ -2,7 +2,7 @@
 import random
 import ./creed { Creed, ruling_creed }
 import ./disaster { Disaster, disaster_of_year }
-import ./memo { Memo, Place, changed_fairly, places }
+import ./memo { Memo, Place, changed_fairly, places, wore_gradually }
 import ./stores { Store, Stores }
 import ./vocabulary { Reading }
 import ./word { Word, damaged_copies }
@@ -104,6 +104,9 @@ pub fn Reign.forecast(self) -> Stores {
 pub fn Reign.pass_season(edit self) -> List<Event> {
   require not @is_over()
   claim every index in 0..24 { changed_fairly((old @memo).words[index], @memo.words[index]) }
+  claim @is_over()
+    or every index in 0..24 { wore_gradually((old @memo).words[index], @memo.words[index]) }
+  claim if @is_over() { @memo == old @memo }
   claim every store: Store {
     @stores.amount(store)
       == min((old @stores).amount(store) + (old self).forecast().amount(store), store_limit)
