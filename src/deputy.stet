@@ -71,6 +71,7 @@ pub fn advice(reign: Reign) -> Advice? {
 // Follows all of the deputy's advice for this copy, and then passes the season.
 pub fn serve_season(edit reign: Reign) -> List<Event> {
   require not reign.is_over()
+  claim reign.fate == old reign.fate
 
   var events = List<Event>()
   while advice(reign) is some(given) {
@@ -80,10 +81,20 @@ pub fn serve_season(edit reign: Reign) -> List<Event> {
   events + reign.pass_season()
 }
 
-pub fn deputy_survives(fate: u64) -> Bool {
+// How a reign ends if the deputy holds the brush from the first copy.
+fn deputy_reign(fate: u64) -> Reign {
+  claim result.fate == fate and result.outcome is not :reigning
+
   var reign = Reign(fate)
   while not reign.is_over() { _ = serve_season(edit reign) }
-  reign.outcome is :survived
+  reign
+}
+
+pub fn deputy_survives(fate: u64) -> Bool {
+  spec last = deputy_reign(fate)
+  claim result == (last.copy_number == 100 and every store: Store { last.stores.amount(store) > 0 })
+
+  deputy_reign(fate).outcome is :survived
 }
 
 // A test shows that the deputy survives this fate, so the search below always has an answer.

@@ -70,7 +70,17 @@ pub type Reign {
 }
   claim 0 <= @dabs <= bottle_size
 
-pub fn Reign.new(fate: u64) -> Reign { Reign { fate } }
+  // The Office has fallen just when a store has run out, and for want of such a store.
+  claim (@outcome is :fell(_)) == (@stores.food <= 0 or @stores.money <= 0 or @stores.loyalty <= 0)
+  claim if @outcome is :fell(store) { @stores.amount(store) <= 0 }
+  claim if @outcome is :survived { @copy_number == 100 }
+
+pub fn Reign.new(fate: u64) -> Reign {
+  claim result.fate == fate and result.copy_number == 1 and result.outcome is :reigning
+  claim every word in result.memo.words { word.sense == 0 and word.damage is none }
+
+  Reign { fate }
+}
 
 pub fn Reign.is_over(self) -> Bool { @outcome is not :reigning }
 
@@ -111,6 +121,10 @@ pub fn Reign.pass_season(edit self) -> List<Event> {
     @stores.amount(store)
       == min((old @stores).amount(store) + (old self).forecast().amount(store), store_limit)
   }
+
+  // No copy is skipped, and the reign is survived only by obeying the hundredth without a fall.
+  claim @copy_number == old @copy_number + if @is_over() { 0 } else { 1 }
+  claim (@outcome is :survived) == (old @copy_number == 100 and @outcome is not :fell(_))
 
   var events = List<Event>()
   if @disaster_now() is some(due) { events.push(:struck(due, due.cost(@memo))) }
@@ -180,6 +194,9 @@ pub fn Reign.apply(edit self, remedy: Remedy, place: Place) -> Event {
   claim every other: Place {
     other == place or @memo.word(other) == (old @memo).word(other)
   }
+
+  // The brush takes no time, so it can lose a reign but never win one.
+  claim @copy_number == old @copy_number and @outcome is not :survived
 
   // Restoring a sacred word causes revolt. No other use of the brush touches the stores.
   spec is_sacrilege = remedy is :restore and target.sense != 0 and target.age >= 12
