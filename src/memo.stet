@@ -102,6 +102,7 @@ fn roll_smudge(place: Place, word: Word, edit rng: random.Rng) -> Sense? {
 pub fn Memo.copied(self, edit rng: random.Rng) -> Memo {
   claim every index in 0..24 { changed_fairly(@words[index], result.words[index]) }
   claim every index in 0..24 { wore_gradually(@words[index], result.words[index]) }
+  claim every index in 0..24 { ran_its_course(@words[index], result.words[index]) }
 
   var next = self
   for index in 0..24 {
@@ -135,4 +136,16 @@ pub spec fn wore_gradually(before: Word, after: Word) -> Bool {
   now = after.damage else return true
   earlier = before.damage else return now.wear == 1
   now.wear == earlier.wear + 1 and now.toward == earlier.toward
+}
+
+// A word that is worn right through turns, and starts afresh. Any other keeps its meaning, grows
+// one copy older, and is still damaged if it was.
+pub spec fn ran_its_course(before: Word, after: Word) -> Bool {
+  if before.damage is some(damage) and damage.wear == 3 {
+    return after.sense == damage.toward and after.damage is none and after.age == 0
+  }
+
+  after.sense == before.sense
+    and after.age == before.age + 1
+    and (before.damage is none or after.damage is not none)
 }

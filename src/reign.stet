@@ -2,7 +2,7 @@
 import random
 import ./creed { Creed, ruling_creed }
 import ./disaster { Disaster, disaster_of_year }
-import ./memo { Memo, Place, changed_fairly, places, wore_gradually }
+import ./memo { Memo, Place, changed_fairly, places, ran_its_course, wore_gradually }
 import ./stores { Store, Stores }
 import ./vocabulary { Reading }
 import ./word { Word, damaged_copies }
@@ -116,6 +116,8 @@ pub fn Reign.pass_season(edit self) -> List<Event> {
   claim every index in 0..24 { changed_fairly((old @memo).words[index], @memo.words[index]) }
   claim @is_over()
     or every index in 0..24 { wore_gradually((old @memo).words[index], @memo.words[index]) }
+  claim @is_over()
+    or every index in 0..24 { ran_its_course((old @memo).words[index], @memo.words[index]) }
   claim if @is_over() { @memo == old @memo }
   claim every store: Store {
     @stores.amount(store)
@@ -125,6 +127,15 @@ pub fn Reign.pass_season(edit self) -> List<Event> {
   // No copy is skipped, and the reign is survived only by obeying the hundredth without a fall.
   claim @copy_number == old @copy_number + if @is_over() { 0 } else { 1 }
   claim (@outcome is :survived) == (old @copy_number == 100 and @outcome is not :fell(_))
+
+  // Fluid comes with the first copy of each year, and at no other time.
+  claim if @is_over() or @copy_number % 4 != 1 {
+    @dabs == old @dabs
+  } else {
+    @dabs == min(old @dabs + if ruling_creed(@memo) == :lore { 4 } else { 3 }, 6)
+  }
+
+  claim every event in result { event is not :revolt(_) }
 
   var events = List<Event>()
   if @disaster_now() is some(due) { events.push(:struck(due, due.cost(@memo))) }
@@ -154,6 +165,8 @@ pub fn Reign.pass_season(edit self) -> List<Event> {
 }
 
 fn page_events(before: Memo, after: Memo) -> List<Event> {
+  claim every event in result { event is not :revolt(_) }
+
   var events = List<Event>()
   for place in places {
     (was, now) = (before.word(place), after.word(place))
@@ -184,11 +197,17 @@ pub fn Reign.apply(edit self, remedy: Remedy, place: Place) -> Event {
   require not @is_over()
   spec target = (old @memo).word(place)
   spec is_needed = if remedy is :rescue { target.damage is not none } else { target.sense != 0 }
-  claim succeeds == (is_needed and old @dabs >= remedy.dabs)
-  claim if fails { self == old self } else { @dabs == old @dabs - remedy.dabs }
+  spec price = if remedy is :rescue { 1 } else { 2 }
+  claim succeeds == (is_needed and old @dabs >= price)
+  claim if fails { self == old self } else { @dabs == old @dabs - price }
   claim if succeeds {
     @memo.word(place).damage is none
       and @memo.word(place).sense == if remedy is :rescue { target.sense } else { 0 }
+  }
+
+  // A rescue neither delays nor hastens the day that an error becomes sacred.
+  claim if succeeds {
+    @memo.word(place).age == if remedy is :rescue { target.age } else { 0 }
   }
 
   claim every other: Place {

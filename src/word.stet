@@ -19,7 +19,11 @@ pub data Word { sense: Sense = founding_sense, damage: Damage? = none, age: Size
 
 pub fn Word.is_error(self) -> Bool { @sense != founding_sense }
 
-pub fn Word.is_sacred(self) -> Bool { @is_error() and @age >= sacred_age }
+pub fn Word.is_sacred(self) -> Bool {
+  claim result == (@sense != 0 and @age >= 12)
+
+  @is_error() and @age >= sacred_age
+}
 
 // What the next copy will be read as, if the word is about to change.
 pub fn Word.ripe_sense(self) -> Sense? {
