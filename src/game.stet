@@ -10,7 +10,9 @@ import ./screen
 
 pub type Game { seed: u64, reign: Reign, chronicle: Chronicle, has_quit: Bool = false }
 
-pub fn Game.new(seed: u64) -> Game {
+// A game uses no clock and no other source of chance, so the same seed and the same orders give
+// the same reign.
+pub fn Game.new(seed: u64) -> Game uses nothing {
   claim result.reign == Reign(result.reign.fate) and deputy.deputy_survives(result.reign.fate)
 
   Game { seed, reign: Reign(deputy.survivable_fate(seed)), chronicle: Chronicle() }
@@ -18,12 +20,13 @@ pub fn Game.new(seed: u64) -> Game {
 
 pub fn Game.is_over(self) -> Bool { @has_quit or @reign.is_over() }
 
-pub fn Game.opening(self) -> Text {
+pub fn Game.opening(self) -> Text uses nothing {
   "THE HUNDREDTH COPY (seed {@seed})\n\n{manual.welcome}\n\n{screen.season(@reign)}"
 }
 
-pub fn Game.answer(edit self, line: Str) -> Text {
+pub fn Game.answer(edit self, line: Str) -> Text uses nothing {
   require not @is_over()
+  claim @reign.fate == old @reign.fate
 
   order = orders.parse(line) catch mistake { return paragraph(mistake.message) }
   match order {

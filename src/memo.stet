@@ -88,26 +88,51 @@ pub fn Memo.printed_sentence(self, department: Department) -> Text {
 // handled with care, and is smudged half as often.
 const copies_per_smudge = 18
 
-// It draws the same numbers whatever the word is, so that rescuing one word doesn't change the luck
-// of the others.
-fn roll_smudge(place: Place, word: Word, edit rng: random.Rng) -> Sense? {
-  is_smudged = rng.below(2 * copies_per_smudge) < if word.is_sacred() { 1 } else { 2 }
-  pick = rng.below(6)  // This divides evenly among one, two or three look-alikes.
-  if not is_smudged { return none }
-  look_alikes = place.look_alikes(word.sense)
-  look_alikes[pick % look_alikes.size]
+// This divides evenly among one, two or three look-alikes.
+const picks = 6
+
+// The copier's dice for one word in one copy.
+pub data Roll { chance: Int = 0, pick: Int = 0 }
+
+// The dice for a whole copy. They are thrown without looking at the page, so that rescuing one word
+// doesn't change the luck of the others.
+pub fn copier_luck(fate: u64, copy_number: Int) -> [Roll; 24] {
+  var rng = random.stream(fate, copy_number), luck = [Roll {}; 24]
+  for edit roll in luck {
+    roll.chance = rng.below(2 * copies_per_smudge)
+    roll.pick = rng.below(picks)
+  }
+
+  luck
 }
 
+// The look-alike that this roll starts a clean word toward, if it smudges the word at all.
+fn Roll.smudge(self, place: Place, word: Word) -> Sense? {
+  claim if result is some(toward) {
+    can_be_misread(place.spelling(word.sense), place.spelling(toward))
+  }
+
+  is_smudged = @chance < if word.is_sacred() { 1 } else { 2 }
+  if not is_smudged { return none }
+  look_alikes = place.look_alikes(word.sense)
+  look_alikes[@pick % look_alikes.size]
+}
+
+pub fn Roll.copy_word(self, place: Place, word: Word) -> Word { word.copied(@smudge(place, word)) }
+
 // The next copy, made from this one.
-pub fn Memo.copied(self, edit rng: random.Rng) -> Memo {
+pub fn Memo.copied(self, luck: [Roll; 24]) -> Memo {
+  claim every index in 0..24 {
+    result.words[index] == luck[index].copy_word(places[index], @words[index])
+  }
+
   claim every index in 0..24 { changed_fairly(@words[index], result.words[index]) }
   claim every index in 0..24 { wore_gradually(@words[index], result.words[index]) }
   claim every index in 0..24 { ran_its_course(@words[index], result.words[index]) }
 
   var next = self
   for index in 0..24 {
-    word = @words[index]
-    next.words[index] = word.copied(roll_smudge(places[index], word, edit rng))
+    next.words[index] = luck[index].copy_word(places[index], @words[index])
   }
 
   next

@@ -41,9 +41,9 @@ test "all damage shows, and the letters that survive fit both readings" {
 }
 
 test "a word looks damaged in three copies running before it changes meaning" (seed: u32) {
-  var rng = random.new(seed), page = Memo {}, seen_damaged = [0; 24], changes = 0
-  for _ in 0..100 {
-    next = page.copied(edit rng)
+  var page = Memo {}, seen_damaged = [0; 24], changes = 0
+  for copy_number in 1..=100 {
+    next = page.copied(copier_luck(seed, copy_number))
     for index, place in places {
       is_damaged = looks_damaged(page.printed_word(place))
       seen_damaged[index] = if is_damaged { seen_damaged[index] + 1 } else { 0 }
@@ -57,4 +57,42 @@ test "a word looks damaged in three copies running before it changes meaning" (s
   }
 
   expect changes > 24
+}
+
+test "a word is smudged once in 18 copies, or 36 if it is sacred, toward each look-alike alike" {
+  for place in places {
+    for sense in 0..4 {
+      for age in [11, 12] {
+        var smudges = List<Sense>()
+        for chance in 0..36 {
+          for pick in 0..6 {
+            copied = Roll { chance, pick }.copy_word(place, Word { sense, age })
+            if copied.damage is some(damage) { smudges.push(damage.toward) }
+          }
+        }
+
+        expect smudges.size == 36 * 6 / if sense != 0 and age == 12 { 36 } else { 18 }
+
+        look_alikes = place.look_alikes(sense)
+        for other in look_alikes {
+          expect smudges.count(toward => toward == other) * look_alikes.size == smudges.size
+        }
+      }
+    }
+  }
+}
+
+test "the dice show every face, and are thrown anew for each copy and each fate" {
+  var chances = Set<Int>(), choices = Set<Int>()
+  for copy_number in 2..=100 {
+    luck = copier_luck(1, copy_number)
+    expect luck != copier_luck(1, copy_number - 1) and luck != copier_luck(2, copy_number)
+    for roll in luck {
+      chances.add(roll.chance)
+      choices.add(roll.pick)
+    }
+  }
+
+  expect chances.size == 36 and chances.all(chance => 0 <= chance < 36)
+  expect choices.size == 6 and choices.all(pick => 0 <= pick < 6)
 }

@@ -1,8 +1,7 @@
 // The rules of a reign: each season the Office obeys the page, and then the page is copied.
-import random
 import ./creed { Creed, ruling_creed }
 import ./disaster { Disaster, disaster_of_year }
-import ./memo { Memo, Place, changed_fairly, places, ran_its_course, wore_gradually }
+import ./memo { Memo, Place, changed_fairly, copier_luck, places, ran_its_course, wore_gradually }
 import ./stores { Store, Stores }
 import ./vocabulary { Reading }
 import ./word { Word, damaged_copies }
@@ -113,12 +112,14 @@ pub fn Reign.forecast(self) -> Stores {
 // The Office obeys this copy for a season. Then, if it still stands, the next copy is made.
 pub fn Reign.pass_season(edit self) -> List<Event> {
   require not @is_over()
+  claim @fate == old @fate
   claim every index in 0..24 { changed_fairly((old @memo).words[index], @memo.words[index]) }
   claim @is_over()
     or every index in 0..24 { wore_gradually((old @memo).words[index], @memo.words[index]) }
   claim @is_over()
     or every index in 0..24 { ran_its_course((old @memo).words[index], @memo.words[index]) }
-  claim if @is_over() { @memo == old @memo }
+  claim @memo
+    == if @is_over() { old @memo } else { (old @memo).copied(copier_luck(@fate, @copy_number)) }
   claim every store: Store {
     @stores.amount(store)
       == min((old @stores).amount(store) + (old self).forecast().amount(store), store_limit)
@@ -152,8 +153,7 @@ pub fn Reign.pass_season(edit self) -> List<Event> {
 
   before = @memo
   @copy_number += 1
-  var rng = random.stream(@fate, @copy_number)
-  @memo = before.copied(edit rng)
+  @memo = before.copied(copier_luck(@fate, @copy_number))
   events.append(page_events(before, @memo))
   if season_of(@copy_number) is :spring {
     extra = ruling_creed(@memo)?.dabs else 0
@@ -195,6 +195,8 @@ pub fn Reign.would_cause_revolt(self, remedy: Remedy, place: Place) -> Bool {
 
 pub fn Reign.apply(edit self, remedy: Remedy, place: Place) -> Event {
   require not @is_over()
+  claim @fate == old @fate
+
   spec target = (old @memo).word(place)
   spec is_needed = if remedy is :rescue { target.damage is not none } else { target.sense != 0 }
   spec price = if remedy is :rescue { 1 } else { 2 }
@@ -240,4 +242,25 @@ pub fn Reign.apply(edit self, remedy: Remedy, place: Place) -> Event {
   @stores.loyalty -= revolt_cost
   if @stores.loyalty <= 0 { @outcome = :fell(:loyalty) }
   :revolt(change)
+}
+
+// Two Keepers who share a fate meet the same disasters, whatever each has done.
+pub proof fn disasters_are_fated(one: Reign, other: Reign) {
+  require one.fate == other.fate and one.copy_number == other.copy_number
+  claim one.disaster_now() == other.disaster_now()
+  claim one.omens() == other.omens()
+}
+
+// They have the same luck at the copier too. If a word is the same on both of their pages, it is
+// the same in both of the next copies, whatever the other words, the stores and the bottles hold.
+// Nothing calls this, which is here to be proved.
+pub fn smudges_are_fated(edit one: Reign, edit other: Reign, index: Int) -> Bool {
+  require one.fate == other.fate and one.copy_number == other.copy_number
+  require not one.is_over() and not other.is_over()
+  require 0 <= index < 24 and one.memo.words[index] == other.memo.words[index]
+  claim result
+
+  _ = one.pass_season()
+  _ = other.pass_season()
+  one.is_over() or other.is_over() or one.memo.words[index] == other.memo.words[index]
 }
