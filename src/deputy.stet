@@ -2,6 +2,7 @@
 //
 // The deputy also vouches for each new reign, by playing it through before the player sees it.
 import random
+import ./disaster { Disaster }
 import ./memo { Place, places }
 import ./reign { Event, Reign, Remedy, last_copy, ordinary_season, season_of, store_limit }
 import ./stores { Store }
@@ -20,14 +21,14 @@ const fear_of_falling = 1_000_000
 
 // How bad things will look if nothing more is done. A shortfall counts as its square, so the deputy
 // will trade a store that is plentiful for one that is scarce.
-fn worry(reign: Reign) -> Int {
+fn worry(reign: Reign, omens: [Disaster]) -> Int {
   seasons_left = last_copy - reign.copy_number + 1
   foreseen = min(seasons_left, damaged_copies + 1)
   var stores = reign.stores, fear = 0
   for ahead in 0..foreseen {
     page = reign.memo.ripened(ahead)
     var change = ordinary_season(page)
-    for omen in reign.omens() {
+    for omen in omens {
       if omen.copy_number == reign.copy_number + ahead { change = change.plus(omen.effect(page)) }
     }
 
@@ -45,10 +46,26 @@ pub fn advice(reign: Reign) -> Advice? {
   require not reign.is_over()
   claim if result is some(given) { reign.refusal(given.remedy, given.place) is none }
 
+  best_order(reign.without_fate(), reign.omens())
+}
+
+// Two reigns that look the same get the same advice, whatever their fates have in store.
+pub proof fn advice_ignores_fate(one: Reign, other: Reign) {
+  require not one.is_over() and not other.is_over()
+  require one.copy_number == other.copy_number and one.memo == other.memo
+  require one.stores == other.stores and one.dabs == other.dabs
+  require one.omens() == other.omens()
+  claim advice(one) == advice(other)
+}
+
+fn best_order(reign: Reign, omens: [Disaster]) -> Advice? {
+  require not reign.is_over()
+  claim if result is some(given) { reign.refusal(given.remedy, given.place) is none }
+
   // A rescue can wait until the last moment, unless the fluid is about to dry up in the bottle.
   has_spare_fluid = season_of(reign.copy_number) is :winter and reign.dabs > 3
   price = if has_spare_fluid { 1 } else { worry_per_dab }
-  var best: Advice? = none, least_worry = worry(reign)
+  var best: Advice? = none, least_worry = worry(reign, omens)
   for place in places {
     for remedy in Remedy.all {
       can_wait = remedy is :rescue and reign.memo.word(place).ripe_sense() is none
@@ -57,7 +74,7 @@ pub fn advice(reign: Reign) -> Advice? {
       var trial = reign
       _ = trial.apply(remedy, place) catch _ { continue }
       if trial.is_over() { continue }
-      total = worry(trial) + remedy.dabs * price
+      total = worry(trial, omens) + remedy.dabs * price
       if total < least_worry {
         best = Advice { remedy, place }
         least_worry = total
@@ -72,6 +89,9 @@ pub fn advice(reign: Reign) -> Advice? {
 pub fn serve_season(edit reign: Reign) -> List<Event> {
   require not reign.is_over()
   claim reign.fate == old reign.fate
+
+  // The deputy gets no rehearsal and no second try.
+  claim Reign.pass_season.calls.size == 1
 
   var events = List<Event>()
   while advice(reign) is some(given) {

@@ -127,6 +127,22 @@ test "a player who types every hint reaches the hundredth copy" (seed: u64) {
   expect game.reign.outcome == :survived and game.reign.copy_number == 100
 }
 
+// So the deputy who vouches for a reign does nothing that the hints don't tell the player to do.
+test "typing every hint gives the same reign, season by season, as handing over the brush" {
+  var game = Game(u64(each(0..8)))
+  while not game.is_over() {
+    var delegated = copy game
+    _ = delegated.answer("deputy")
+    loop {
+      order = hinted_order(edit game)
+      _ = game.answer(order)
+      if order == "next" { break }
+    }
+
+    expect game.reign == delegated.reign
+  }
+}
+
 test "the chronicle has an age for every ten seasons, and for the part of one that ends in a fall" {
   var game = Game(1)
   expect game.answer("chronicle") == "The first age has not yet ended.\n"

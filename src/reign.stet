@@ -83,6 +83,10 @@ pub fn Reign.new(fate: u64) -> Reign {
 
 pub fn Reign.is_over(self) -> Bool { @outcome is not :reigning }
 
+// The reign as the screen shows it, for trying out the brush. Its fate is a blank, so its omens,
+// its forecast and its next copy say nothing about the real ones.
+pub fn Reign.without_fate(self) -> Reign { Reign { ..self, fate: 0 } }
+
 // What a season under this page does to the stores.
 pub fn ordinary_season(page: Memo) -> Stores {
   bounty = ruling_creed(page)?.bounty else Stores {}
@@ -91,6 +95,10 @@ pub fn ordinary_season(page: Memo) -> Stores {
 
 // The disasters that can be seen coming, soonest first, including any that strikes this season.
 pub fn Reign.omens(self) -> List<Disaster> {
+  claim every omen in result {
+    @copy_number <= omen.copy_number <= min(@copy_number + 3, 100)
+  }
+
   year = year_of(@copy_number)
   horizon = min(@copy_number + foresight, last_copy)
   [year, year + 1]
