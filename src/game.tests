@@ -1,15 +1,9 @@
 // These tests know only what a player knows: the text on the screen.
 import ./ending
 import ./memo
+import ./playing { figures }
 import ./vocabulary { Department }
 import ./word { Word }
-
-// The three numbers at the end of a row of the ledger.
-fn figures(line: Str) -> List<Int> {
-  cells = line.words().list()
-  cells.last_items(3)
-    .map(cell => if cell == "." { 0 } else { cell.to_int() else panic("no figure") })
-}
 
 // The rows between the season's heading and the blank line after it.
 fn ledger(shown: Str) -> List<List<Int>> {

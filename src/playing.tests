@@ -1,0 +1,43 @@
+// Helps tests to reach the whole of a reign, and to read its screens.
+import random
+import ./deputy { advice, survivable_fate }
+import ./memo { places }
+import ./reign { Reign, Remedy }
+
+// Every position in some reigns that the deputy plays to the hundredth copy, both before and after
+// each use of the brush. The deputy is a narrow player, so each season also has a position in which
+// the brush was used at random.
+pub fn positions(reigns: Int) -> List<Reign> {
+  var found = List<Reign>(), rng = random.new(1)
+  for seed in 0..reigns {
+    var reign = Reign(survivable_fate(u64(seed)))
+    while not reign.is_over() {
+      found.push(reign)
+      if meddled(reign, edit rng) is some(other) { found.push(other) }
+      while advice(reign) is some(given) {
+        _ = reign.apply(given.remedy, given.place) catch _ { panic("advice is never refused") }
+        found.push(reign)
+      }
+
+      _ = reign.pass_season()
+    }
+  }
+
+  found
+}
+
+// The reign after some use of the brush, if that is allowed and the Office outlives it.
+fn meddled(reign: Reign, edit rng: random.Rng) -> Reign? {
+  remedy = try rng.choice(Remedy.all)
+  place = try rng.choice(places.filter(each_place => reign.refusal(remedy, each_place) is none))
+  var changed = reign
+  _ = changed.apply(remedy, place) catch _ { panic("it was allowed") }
+  if changed.is_over() { none } else { changed }
+}
+
+// The three numbers at the end of a row of the ledger.
+pub fn figures(line: Str) -> List<Int> {
+  cells = line.words().list()
+  cells.last_items(3)
+    .map(cell => if cell == "." { 0 } else { cell.to_int() else panic("no figure") })
+}
