@@ -6,11 +6,17 @@ import ./reign { Reign, Remedy }
 
 // Every position in some reigns that the deputy plays to the hundredth copy, both before and after
 // each use of the brush. The deputy is a narrow player, so each season also has a position in which
-// the brush was used at random.
+// the brush was used at random, and each reign is also neglected until it falls.
 pub fn positions(reigns: Int) -> List<Reign> {
   var found = List<Reign>(), rng = random.new(1)
   for seed in 0..reigns {
     var reign = Reign(survivable_fate(u64(seed)))
+    var neglected = reign
+    while not neglected.is_over() {
+      found.push(neglected)
+      _ = neglected.pass_season()
+    }
+
     while not reign.is_over() {
       found.push(reign)
       if meddled(reign, edit rng) is some(other) { found.push(other) }
@@ -33,6 +39,16 @@ fn meddled(reign: Reign, edit rng: random.Rng) -> Reign? {
   var changed = reign
   _ = changed.apply(remedy, place) catch _ { panic("it was allowed") }
   if changed.is_over() { none } else { changed }
+}
+
+// What really comes of doing nothing for this many seasons, smudges and all.
+pub fn left_alone(reign: Reign, seasons: Int) -> Reign {
+  var later = reign
+  for _ in 0..seasons {
+    if not later.is_over() { _ = later.pass_season() }
+  }
+
+  later
 }
 
 // The three numbers at the end of a row of the ledger.

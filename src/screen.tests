@@ -1,5 +1,6 @@
 // These tests read the text that a player reads, and hold it against what really happens.
-import ./playing { figures, positions }
+import ./disaster { Hazard }
+import ./playing { figures, left_alone, positions }
 import ./vocabulary { Sense }
 import ./word { Damage, Word }
 
@@ -73,4 +74,144 @@ test "all that the deputy is told can be read off the screen" {
       expect auguries.contains("Its own force in year {omen.year} ")
     }
   }
+}
+
+// How the screen says that something is one, two or three copies away.
+const distances: List<(Int, Text)> = [(1, "next"), (2, "in 2"), (3, "in 3")]
+
+fn column_totals(lines: [Text]) -> List<Int> {
+  [0, 1, 2].map(column => lines.sum(line => figures(line)[column]))
+}
+
+fn sentence_figures(shown: Str, department: Department) -> List<Int> {
+  figures(shown.lines()[Int(department) + 1])
+}
+
+// The disaster that strikes in this season, and what it takes from the stores.
+fn blow(reign: Reign) -> (Hazard, Int)? {
+  if reign.is_over() { return none }
+  var later = copy reign
+  for event in later.pass_season() {
+    if event is :struck(due, cost) { return (due.hazard, cost) }
+  }
+
+  none
+}
+
+test "the words that will turn are just those that do, and the ledger changes as their rows say" {
+  set_time_limit(120s)
+  var turns_at_the_end = 0
+  for reign in positions(reigns: 12) {
+    shown = season(reign)
+    for (copies, when) in distances {
+      (eve, later) = (left_alone(reign, copies - 1), left_alone(reign, copies))
+      if later.outcome is :fell(_) { continue }
+
+      warnings = lines_starting(shown, "  {when}  ")
+      turned = places.filter(place => later.memo.spelling(place) != eve.memo.spelling(place))
+      expect warnings.size == turned.size
+      for index, place in turned {
+        sentence = later.memo.reading(place.department).sentence()
+        name = reign.memo.spelling(place)
+        expect warnings[index].starts_with("  {when}  {name.pad_end(7)} -> {sentence} ")
+
+        today = sentence_figures(shown, place.department)
+        then = sentence_figures(season(later), place.department)
+        expect figures(warnings[index]) == [0, 1, 2].map(column => then[column] - today[column])
+        if later.copy_number == 100 { turns_at_the_end += 1 }
+      }
+    }
+  }
+
+  expect turns_at_the_end > 0
+}
+
+test "an omen names each disaster of the next three copies, at the price that it then takes" {
+  set_time_limit(120s)
+  var repriced = 0, fatal = 0, omens_at_the_end = 0
+  for reign in positions(reigns: 12) {
+    lines = lines_starting(season(reign), "Omen:")
+    expect lines.all(line => distances.any(((_, when)) => line.contains("({when})")))
+    for (copies, when) in distances {
+      later = left_alone(reign, copies)
+      if later.outcome is :fell(_) { continue }
+
+      said = lines.filter(line => line.contains("({when})"))
+      (hazard, cost) = blow(later) else {
+        expect said == []
+        continue
+      }
+
+      price = "{cost} {hazard.store.name}"
+      expect said == ["Omen: {hazard.title} ({when}). If you do nothing, it costs {price}."]
+      expect row_starting(season(later), "   ! {hazard.title.upper_ascii()} STRIKES")
+        == amounts(hazard.store.by(-cost))
+
+      if later.disaster_now()?.cost(reign.memo) != cost { repriced += 1 }
+      if left_alone(later, 1).outcome is :fell(_) { fatal += 1 }
+      if later.copy_number == 100 { omens_at_the_end += 1 }
+    }
+  }
+
+  // These reigns have the omens that are easiest to get wrong, and those that matter most.
+  expect repriced > 0 and omens_at_the_end > 0 and fatal > 0
+}
+
+// The rows that `omens` lists for the disaster of this copy, ending with their total.
+fn bill(reign: Reign, copy_number: Int) -> List<Text> {
+  shown = omens(reign)
+  (_, some(rest)) = shown.cut_text(", at copy {copy_number} ") else return []
+  lines = rest.lines().map(line => "{line}")
+  total = lines.find_where(line => line.starts_with("  In all")) else panic("no total")
+  copy lines[1..=total]
+}
+
+test "the causes that 'omens' lists add up to what the disaster takes, and hold until it does" {
+  set_time_limit(120s)
+  var warded_off = 0
+  for reign in positions(reigns: 12) {
+    for copies in 0..=3 {
+      later = left_alone(reign, copies)
+      if later.is_over() { continue }
+
+      rows = bill(reign, later.copy_number)
+      (hazard, cost) = blow(later) else {
+        expect rows == []
+        continue
+      }
+
+      sums = column_totals(rows[..rows.size - 1])
+      expect figures(rows[rows.size - 1]) == amounts(hazard.store.by(-cost))
+      expect sums.map(sum => min(sum, 0)) == amounts(hazard.store.by(-cost))
+      expect rows == bill(later, later.copy_number)
+      if sums.any(sum => sum > 0) { warded_off += 1 }
+    }
+  }
+
+  expect warded_off > 0
+}
+
+test "the words that are soon to be sacred are just those that become so, and when" {
+  set_time_limit(120s)
+  var hallowed_at_the_end = 0
+  for reign in positions(reigns: 12) {
+    future = [0, 1, 2, 3].map(copies => left_alone(reign, copies))
+    if future[3].outcome is :fell(_) { continue }
+
+    var expected = List<Text>()
+    for place in places {
+      for (copies, when) in distances {
+        (eve, later) = (future[copies - 1], future[copies])
+        if later.memo.word(place).is_sacred() and not eve.memo.word(place).is_sacred() {
+          expected.push("{reign.memo.spelling(place)} ({when})")
+          if later.copy_number == 100 { hallowed_at_the_end += 1 }
+        }
+      }
+    }
+
+    notice = between(season(reign).replace("\n", " "), "Soon to be sacred: ", ".")
+    expect notice == if expected.is_empty() { none } else { expected.join(", ") }
+  }
+
+  expect hallowed_at_the_end > 0
 }
