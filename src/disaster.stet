@@ -85,7 +85,12 @@ pub fn Disaster.causes(self, page: Memo) -> List<Cause> {
   causes
 }
 
-pub fn Disaster.cost(self, page: Memo) -> Int { max(@causes(page).sum(cause => cause.cost), 0) }
+pub fn Disaster.cost(self, page: Memo) -> Int {
+  // The page can ward a disaster off, but never profit by it.
+  claim result >= 0
+
+  max(@causes(page).sum(cause => cause.cost), 0)
+}
 
 pub fn Disaster.effect(self, page: Memo) -> Stores { @hazard.store.by(-@cost(page)) }
 

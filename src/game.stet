@@ -34,7 +34,7 @@ pub fn Game.answer(edit self, line: Str) -> Text uses nothing {
     :delegate(seasons) => @pass_seasons(seasons, is_delegated: true)
     :hint => screen.hint(@reign, deputy.advice(@reign))
     :mend(mending) => @mend(mending)
-    :why(department) => screen.explanation(@reign, department)
+    :why(department) => screen.explanation(@reign.memo, department)
     :show_memo => screen.season(@reign)
     :show_creeds => screen.creeds(@reign)
     :show_omens => screen.omens(@reign)

@@ -3,7 +3,7 @@ import ./creed { Creed, ruling_creed }
 import ./disaster { Disaster, disaster_of_year }
 import ./memo { Memo, Place, changed_fairly, copier_luck, places, ran_its_course, wore_gradually }
 import ./stores { Store, Stores }
-import ./vocabulary { Reading }
+import ./vocabulary { Department, Reading }
 import ./word { Word, damaged_copies }
 
 pub const last_copy = 100
@@ -113,6 +113,18 @@ pub fn Reign.disaster_now(self) -> Disaster? {
 
 // What this season will do to the stores.
 pub fn Reign.forecast(self) -> Stores {
+  claim every store: Store {
+    result.amount(store)
+      == Department.all.sum(department => @memo.reading(department).effect().amount(store))
+        + upkeep.amount(store)
+        + (if ruling_creed(@memo) is some(ruler) { ruler.bounty.amount(store) } else { 0 })
+        - if @disaster_now() is some(due) and due.hazard.store == store {
+          due.cost(@memo)
+        } else {
+          0
+        }
+  }
+
   loss = @disaster_now().map(due => due.effect(@memo)) else Stores {}
   ordinary_season(@memo).plus(loss)
 }

@@ -149,8 +149,8 @@ fn wearing(reign: Reign) -> Text {
 }
 
 // Traces a sentence's effect to its two words.
-pub fn explanation(reign: Reign, department: Department) -> Text {
-  reading = reign.memo.reading(department)
+pub fn explanation(page: Memo, department: Department) -> Text {
+  reading = page.reading(department)
   (verb, noun) = (reading.verb, reading.noun)
   factor = verb.regard.factor
   var out = row("{capitalized(department.name)} reads: {reading.sentence()}", store => store.name)
@@ -172,7 +172,7 @@ pub fn explanation(reign: Reign, department: Department) -> Text {
     out += "This reading makes {hazard.title} cost {cost.abs()} {if cost > 0 { "more" } else { "less" }}.\n"
   }
 
-  for part in Part.all { out += standing(reign.memo, Place { department, part }) }
+  for part in Part.all { out += standing(page, Place { department, part }) }
   out
 }
 

@@ -1,5 +1,6 @@
 // These tests read the text that a player reads, and hold it against what really happens.
-import ./disaster { Hazard }
+import ./disaster { Disaster, Hazard }
+import ./pages { with_errors }
 import ./playing { figures, left_alone, positions }
 import ./vocabulary { Sense }
 import ./word { Damage, Word }
@@ -57,7 +58,7 @@ test "all that the deputy is told can be read off the screen" {
     expect between(shown, "Correction fluid: ", " ") == "{reign.dabs}"
 
     for index, department in Department.all {
-      why = explanation(reign, department)
+      why = explanation(reign.memo, department)
       for part in Part.all {
         place = Place { department, part }
         word = reign.memo.word(place)
@@ -214,4 +215,85 @@ test "the words that are soon to be sacred are just those that become so, and wh
   }
 
   expect hallowed_at_the_end > 0
+}
+
+fn page_reading(department: Department, verb: Sense, noun: Sense) -> Memo {
+  Memo {}
+    .with_word(Place { department, part: :verb }, Word { sense: verb })
+    .with_word(Place { department, part: :noun }, Word { sense: noun })
+}
+
+test "'why' gives each word's share of all 192 readings, and the shares add up" {
+  for department in Department.all {
+    for verb_sense in 0..4 {
+      for noun_sense in 0..4 {
+        (verb, noun) = (department.verbs[verb_sense], department.nouns[noun_sense])
+        factor = match verb.regard {
+          :cherishes => 2
+          :uses => 1
+          :spurns => -1
+        }
+
+        page = page_reading(department, verb_sense, noun_sense)
+        why = explanation(page, department)
+
+        own = row_starting(why, "  '{verb.name}' by itself")
+        worth = row_starting(why, "  '{noun.name}', times {factor} as '{verb.name}' ")
+        total = row_starting(why, "  Each season")
+        expect own == [verb.food, verb.money, verb.loyalty]
+        expect worth == [noun.food * factor, noun.money * factor, noun.loyalty * factor]
+        expect total == [0, 1, 2].map(column => own[column] + worth[column])
+        expect total == amounts(page.reading(department).effect())
+
+        founders = lines_starting(why, "Founder's: ").map(line => figures(line))
+        first = row_starting(explanation(Memo {}, department), "  Each season")
+        expect founders == if verb_sense + noun_sense == 0 { [] } else { [first] }
+      }
+    }
+  }
+}
+
+test "'why' says just what each reading adds to the bill of a disaster" {
+  for department in Department.all {
+    for verb in 0..4 {
+      for noun in 0..4 {
+        page = page_reading(department, verb, noun)
+        var expected = List<Text>()
+        for hazard in Hazard.all {
+          for cause in Disaster { hazard, year: 10, copy_number: 40 }.causes(page) {
+            if cause.label != page.reading(department).sentence() { continue }
+            change = if cause.cost > 0 { "{cause.cost} more" } else { "{-cause.cost} less" }
+            expected.push("This reading makes {hazard.title} cost {change}.")
+          }
+        }
+
+        expect lines_starting(explanation(page, department), "This reading makes") == expected
+      }
+    }
+  }
+}
+
+test "a spurned noun counts against the Office" {
+  why = explanation(with_errors(Memo {}, ["slay"]), :payroll)
+  expect why.lines()[1..4].map(line => figures(line)) == [[3, 0, -1], [1, -1, -2], [4, -1, -3]]
+}
+
+test "each row of the ledger is its own sentence's, and their sum is what the season does" {
+  set_time_limit(120s)
+  for reign in positions(reigns: 6) {
+    shown = season(reign)
+    lines = shown.lines().map(line => "{line}")
+    for index, department in Department.all {
+      reading = reign.memo.reading(department)
+      expect lines[index + 1][5..].starts_with(reign.memo.printed_sentence(department))
+      expect figures(lines[index + 1]) == amounts(reading.effect())
+      expect lines[index + 1].contains("*") == (reading != department.founding_reading())
+    }
+
+    bottom = lines.find_where(line => line.starts_with("This season")) else panic("no total")
+    (total, held) = (column_totals(lines[1..bottom]), row_starting(shown, "In store"))
+    expect figures(lines[bottom]) == total
+    expect amounts(left_alone(reign, 1).stores)
+      == [0, 1, 2].map(column => min(held[column] + total[column], 150))
+  }
 }
