@@ -63,6 +63,10 @@ fn Game.pass_seasons(edit self, seasons: Int, is_delegated: Bool) -> Text {
 }
 
 fn Game.mend(edit self, mending: Mending) -> Text {
+  // An order that spends no fluid changes nothing, and only an insistent one costs any loyalty.
+  claim @reign == old @reign or @reign.dabs < old @reign.dabs
+  claim mending.is_insisting or @reign.stores == old @reign.stores
+
   remedy = mending.remedy
   place = @reign.memo.find(mending.name)
     else return paragraph("The clerks can't tell which word you mean. Name it as it is now read.")

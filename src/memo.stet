@@ -2,7 +2,7 @@
 import random
 import ./stores { Stores }
 import ./vocabulary { Department, Reading, Sense }
-import ./word { Word, blotted, can_be_misread, damaged_copies, Damage }
+import ./word { Word, blotted, can_be_misread, damaged_copies, ripens_to, Damage }
 
 pub type Part = verb | noun
 
@@ -91,8 +91,11 @@ const copies_per_smudge = 18
 // This divides evenly among one, two or three look-alikes.
 const picks = 6
 
+type Chance = Int where 0 <= it < 2 * copies_per_smudge
+type Pick = Int where 0 <= it < picks
+
 // The copier's dice for one word in one copy.
-pub data Roll { chance: Int = 0, pick: Int = 0 }
+pub data Roll { chance: Chance = 0, pick: Pick = 0 }
 
 // The dice for a whole copy. They are thrown without looking at the page, so that rescuing one word
 // doesn't change the luck of the others.
@@ -139,13 +142,29 @@ pub fn Memo.copied(self, luck: [Roll; 24]) -> Memo {
 }
 
 // The page after some more copies, if nothing is rescued and nothing new is smudged.
-pub fn Memo.ripened(self, copies: Int) -> Memo {
-  var later = self
-  for edit word in later.words {
-    for _ in 0..copies { word = word.copied(none) }
-  }
+pub fn Memo.ripened(self, copies: Size) -> Memo {
+  claim every index in 0..24 { ripens_to(@words[index], copies, result.words[index]) }
 
+  var later = self
+  for index in 0..24 { later.words[index] = @words[index].ripened(copies) }
   later
+}
+
+// Warnings and omens look up to three copies ahead, and know nothing of the smudges to come. No
+// luck can make them wrong about how a word will be read by then, or how old it will be.
+pub proof fn ripening_comes_true(page: Memo, luck: [[Roll; 24]; 3], copies: Size, index: Size) {
+  require copies <= 3 and index < 24
+
+  claim if page.copied(luck[0]) returns first
+      and first.copied(luck[1]) returns second
+      and second.copied(luck[2]) returns third
+      and page.ripened(copies) returns foretold {
+    reads_alike(foretold.words[index], [page, first, second, third][copies].words[index])
+  }
+}
+
+spec fn reads_alike(one: Word, other: Word) -> Bool {
+  one.sense == other.sense and one.age == other.age
 }
 
 // A word keeps its meaning, unless it was worn right through toward the meaning that it now has.

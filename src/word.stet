@@ -57,6 +57,32 @@ pub fn Word.copied(self, smudge: Sense?) -> Word {
   Word { ..self, age: @age + 1, damage: smudge.map(toward => Damage { toward, wear: 1 }) }
 }
 
+// The word after some more copies, if it isn't rescued or newly smudged.
+pub fn Word.ripened(self, copies: Size) -> Word {
+  claim ripens_to(self, copies, result)
+
+  var later = self
+  for made in 0..copies {
+    invariant ripens_to(self, made, later)
+
+    later = later.copied(none)
+  }
+
+  later
+}
+
+// A damaged word turns in the copy after its third stage, and its age is counted from then.
+pub spec fn ripens_to(before: Word, copies: Int, after: Word) -> Bool {
+  has_stood = after.sense == before.sense and after.age == before.age + copies
+  damage = before.damage else return has_stood and after.damage is none
+  wear = damage.wear + copies
+  if wear > 3 {
+    return after.sense == damage.toward and after.age == wear - 4 and after.damage is none
+  }
+
+  has_stood and after.damage is some(now) and now.toward == damage.toward and now.wear == wear
+}
+
 // Damage covers two letters, starting where a word parts from its look-alike.
 fn blot_start(spelling: Str, other: Str) -> Int {
   var start = 0
