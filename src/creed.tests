@@ -24,3 +24,14 @@ test "three sacred words make a creed rule, and a tie goes to the elder" {
   expect ruling_creed(with_errors(page, ["pray", "adore", "weep"], age: 13)) == :faith
   expect ruling_creed(with_errors(page, ["pray", "adore"], age: 90)) == :wild
 }
+
+test "each creed has its blessing" {
+  expect Creed.all.map(creed => creed.blessing()) == [
+    "food +3",
+    "loyalty +3",
+    "food -2, loyalty +5",
+    "every disaster costs 10 less",
+    "money +3",
+    "1 more dab a year",
+  ]
+}

@@ -1,7 +1,9 @@
 // These tests know only what a player knows: the text on the screen.
+import ./creed { ruling_creed }
 import ./ending
 import ./memo
-import ./playing { figures }
+import ./playing { figures, positions }
+import ./stores { Stores }
 import ./vocabulary { Department }
 import ./word { Word }
 
@@ -156,6 +158,8 @@ test "the ending sets the last copy beside the first, whether the Office stands 
   var game = Game(1)
   shown = game.answer(order)
   expect shown.contains(verdict)
+  faithful = memo.places.count(place => game.reign.memo.spelling(place) == place.spelling(0))
+  expect shown.replace("\n", " ").contains("the last copy has {faithful}.")
   expect shown.lines().any(line => line.contains("THE FIRST COPY") and line.contains(title))
   for department in Department.all {
     expect shown.lines().any(line => {
@@ -211,6 +215,83 @@ test "the words that are said to be sacred next are just those that become so" (
 
     shown = later
   }
+}
+
+fn game_at(reign: Reign) -> Game { Game { seed: 0, reign, chronicle: Chronicle() } }
+
+test "the news tells of every turn, sacred word, new ruler and disaster, and of no others" {
+  set_time_limit(120s)
+  for before in positions(reigns: 6) {
+    var game = game_at(before)
+    news = game.answer("").replace("\n", " ")
+    page = game.reign.memo
+    for place in memo.places {
+      (was, name) = (before.memo.word(place), before.memo.spelling(place))
+      sentence = page.reading(place.department).sentence()
+      expect news.contains("'{name}' has turned: \"{sentence}\"") == (page.spelling(place) != name)
+      expect news.contains("Nobody now doubts '{name.upper_ascii()}'")
+        == (page.word(place).is_sacred() and not was.is_sacred())
+    }
+
+    expect news.contains("now rules the Office")
+      == (ruling_creed(page) != ruling_creed(before.memo))
+    if before.disaster_now() is some(due) {
+      expect news.contains(" came, and cost {due.cost(before.memo)} {due.hazard.store.name}.")
+    } else {
+      expect not news.contains(" came, and cost ")
+    }
+  }
+}
+
+test "'memo', 'omens', 'creeds' and 'why' show the reign that is being played" {
+  for reign in positions(reigns: 1) {
+    var game = game_at(reign)
+    expect game.answer("memo") == screen.season(reign)
+    expect game.answer("omens") == screen.omens(reign)
+    expect game.answer("creeds") == screen.creeds(reign)
+    expect game.answer("why 12") == screen.explanation(reign.memo, :posterity)
+  }
+}
+
+test "after the brush, the Keeper is told the season's new total and the fluid that is left" {
+  set_time_limit(120s)
+  var strokes = 0
+  for reign in positions(reigns: 3) {
+    var game = game_at(reign)
+    order = hinted_order(edit game)
+    if order == "next" { continue }
+
+    answer = game.answer(order)
+    rows = ledger(game.answer("memo"))
+    [food, money, loyalty] = rows[rows.size - 2] else panic("there are three columns")
+    total = Stores { food, money, loyalty }.describe()
+    expect answer.contains("\nThis season: {total}. Fluid left: {game.reign.dabs} dab")
+    strokes += 1
+  }
+
+  expect strokes > 100
+}
+
+test "the warning of a revolt says that it will end the reign just when it will" {
+  set_time_limit(120s)
+  var was_fatal = Set<Bool>()
+  for reign in positions(reigns: 12) {
+    place =
+      memo.places.first_where(each_place => reign.memo.word(each_place).is_sacred()) else continue
+    if reign.dabs < 2 { continue }
+
+    var game = game_at(reign)
+    order = "restore {reign.memo.spelling(place)}"
+    warning = game.answer(order).replace("\n", " ")
+    expect warning.contains("revolt: loyalty -40") and game.reign == reign
+
+    answer = game.answer("{order} anyway")
+    expect warning.contains("will end your reign") == game.is_over()
+    expect answer.contains("HAS FALLEN, for want of loyalty") == game.is_over()
+    was_fatal.add(game.is_over())
+  }
+
+  expect was_fatal.size == 2
 }
 
 type WordNumber = Int where 0 <= it < 24

@@ -1,4 +1,5 @@
 import ./pages { with_errors }
+import ./screen
 import ./word { Damage }
 
 test "the founding memo is obeyed, and upkeep is paid" {
@@ -84,6 +85,17 @@ test "restoring a sacred word causes revolt, and rescuing one doesn't" {
   var shaky = Reign { ..reign_with(sacred), stores: Stores { food: 9, money: 9, loyalty: 40 } }
   _ = shaky.apply(:restore, payee)
   expect shaky.outcome == :fell(:loyalty)
+}
+
+test "a revolt is called fatal at a loyalty of 40, and not at 41" {
+  loyalty = each(40, 41)
+  reign = Reign {
+    ..reign_with(Word { sense: 1, age: 12 }),
+    stores: Stores { food: 9, money: 9, loyalty },
+  }
+
+  warning = screen.revolt_warning(reign, payee).replace("\n", " ")
+  expect warning.contains("will end your reign") == (loyalty == 40)
 }
 
 test "a ruling creed brings its blessing" {

@@ -104,6 +104,10 @@ test "the words that will turn are just those that do, and the ledger changes as
   var turns_at_the_end = 0
   for reign in positions(reigns: 12) {
     shown = season(reign)
+    rows = shown.lines().filter(line => line.contains(" -> "))
+    expect rows
+      == distances.flat_map(((_, when)) => rows.filter(line => line.starts_with("  {when}  ")))
+
     for (copies, when) in distances {
       (eve, later) = (left_alone(reign, copies - 1), left_alone(reign, copies))
       if later.outcome is :fell(_) { continue }
@@ -295,5 +299,32 @@ test "each row of the ledger is its own sentence's, and their sum is what the se
     expect figures(lines[bottom]) == total
     expect amounts(left_alone(reign, 1).stores)
       == [0, 1, 2].map(column => min(held[column] + total[column], 150))
+  }
+}
+
+test "'why' says when an error is sacred, and whose word it is turning into" {
+  payee = Place { department: :payroll, part: :noun }
+  for (age, status) in [(11, "may become"), (12, "is")] {
+    page = Memo {}.with_word(payee, Word { sense: 1, age, damage: Damage { toward: 2, wear: 1 } })
+    expect explanation(page, :payroll).ends_with(
+      "'stag' has stood for {age} copies, and {status} sacred to the Wild.\n"
+        + "'stag' is wearing toward 'stars', a word of the College.\n"
+    )
+  }
+}
+
+test "'creeds' lists each error under its creed, and crowns only the ruler" {
+  set_time_limit(120s)
+  for reign in positions(reigns: 3) {
+    shown = creeds(reign)
+    for creed in Creed.all {
+      title = capitalized(creed.title)
+      expect shown.contains("{title} RULES") == (ruling_creed(reign.memo) == creed)
+
+      entry = between("{shown}  The", "\n  {title} ", "\n  The") else panic("a creed is missing")
+      held = places.filter(place => creed_at(reign.memo, place) == creed)
+      expect entry.lines()[1..].join(" ").words().list().join(" ")
+        == held.map(place => reign.memo.printed_word(place)).join(" ")
+    }
   }
 }
