@@ -63,7 +63,8 @@ fn Game.pass_seasons(edit self, seasons: Int, is_delegated: Bool) -> Text {
 }
 
 fn Game.mend(edit self, mending: Mending) -> Text {
-  // An order that spends no fluid changes nothing, and only an insistent one costs any loyalty.
+  // An order that isn't carried out changes nothing, and only an insistent one costs any loyalty.
+  claim @reign == old @reign or Reign.apply returned _
   claim @reign == old @reign or @reign.dabs < old @reign.dabs
   claim mending.is_insisting or @reign.stores == old @reign.stores
 
