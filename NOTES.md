@@ -3,6 +3,9 @@
 ## Open questions about the spec
 - **Does the Keeper's own correction count as a word "changing meaning"?** We say no. Copying never
   changes a word that looked clean, but the Keeper may restore a clean error to its founding word.
+- **Has a word "looked damaged" in copies that the Keeper chose to skip?** We say yes. `next N` and
+  `deputy N` print only the last page, so with an N of 4 or more a word can be smudged and turn
+  unseen. If rule 1 is to cover those orders too, they would have to stop at a warning or print it.
 - **Is cleaning a sacred word "fixing" it?** We say no. Only putting the founding word back causes
   revolt. Cleaning the smudges off a sacred error preserves it, and offends nobody.
 - **Survived by whom?** We take "every seed can be survived" to mean from the first season, by a
@@ -15,7 +18,11 @@
 4. Whatever seed I am given, there is a way to reach the hundredth copy.
 5. I never spend fluid that I don't have, and an order that is refused costs me nothing.
 6. An error left long enough becomes sacred. Restoring it causes revolt, and nothing else does.
-7. The same seed and the same orders give the same reign.
+7. The same seed and the same orders give the same reign. The seed fixes the disasters and the
+   copier's luck, whatever I do.
+8. If I do nothing and the Office lasts, every warning and omen comes true, at the figure it gave.
+9. The Office falls just when a store runs out, and endures only by obeying the hundredth copy.
+10. My deputy knows only what the screen can show.
 
 ## Other rules that a player will notice
 The game's `help` gives the prices and limits. These are the rest.
@@ -28,7 +35,6 @@ The game's `help` gives the prices and limits. These are the rest.
 - The creed with the most sacred words rules if it has three, and a tie goes to the older words.
 - Every year but the first has one disaster, foreseen three copies ahead. Each of the six kinds
   comes four times, and grows with the years. The page can ward one off, but never profit by it.
-- The seed fixes the disasters and the copier's luck, whatever the Keeper does.
 - `next N` and `deputy N` don't stop for warnings, and the deputy will cause a revolt if it pays.
 - An age is ten seasons. A fall ends the age early, and sets the last copy beside the first.
 - The end of input is the same as `quit`. The exit code is 0 whether the Office stands or falls.

@@ -24,25 +24,51 @@ and `help` has the rest. A reign is played in one sitting, and nothing is saved.
 ## How sure we are
 
 **Proved**
-- Copying changes a word's meaning only from the last of three stages of damage, which it can't
-  skip, and only to the word that the damage was heading for. That damage always shows on the page
-  is tested, for every word and stage.
-- A season moves each store by exactly the forecast, up to the limit of 150. That the forecast is
-  the sum of the rows on the screen is only tested.
-- You always hold from 0 to 6 dabs. A rescue or a restoration succeeds just when the word needs it
-  and you can pay, costs its price, and touches no other word. One that is refused changes nothing.
-- Restoring an error that is at least twelve copies old causes a revolt that costs 40 loyalty. No
-  other use of the brush causes one, or touches the stores.
+
+The proofs are about the reign itself, and stop short of the text on the screen. They cover calls
+that return, so they don't rule out a crash.
+- Copying changes a word's meaning just when it has been through all three stages of damage, and
+  only to the word that the damage was heading for. Damage advances one stage in each copy, and no
+  season cleans it off. That damage always shows on the page is tested, for every word and stage.
+- A word grows one copy older each season, and starts again when it turns or is restored. A rescue
+  keeps its age. An error is sacred just when it is at least twelve copies old.
+- A season moves each store by exactly the forecast, up to the limit of 150. The forecast is the sum
+  of the twelve readings, the upkeep, the ruling creed's bounty and the disaster, which never brings
+  a profit. What each of those comes to, and which creed rules, is only tested.
+- The Office falls just when a store runs out. No copy is skipped, and a reign is survived only by
+  obeying the hundredth with something left in every store.
+- You always hold from 0 to 6 dabs. A season adds 3, or 4 under the College, with the first copy of
+  each new year, and otherwise leaves the bottle alone.
+- A rescue or a restoration succeeds just when the word needs it and you can pay, costs 1 dab or 2,
+  and touches no other word. One that is refused changes nothing. Finding the word that you named is
+  only tested.
+- Restoring a sacred error causes a revolt that costs 40 loyalty. No season and no other use of the
+  brush causes one, and no other use of the brush touches the stores.
+- Nothing that you do changes which disasters come or when, or the copier's luck. If two Keepers of
+  one reign have a word in the same state in some copy, they do in the next copy too, whatever else
+  differs. The game uses no clock and no chance but its seed.
+- Looking up to three copies ahead, as warnings and omens do, gives each word the meaning and the
+  age that it will really have if you do nothing, whatever is smudged meanwhile. The sentences and
+  the figures that the screen makes of that are only tested.
+- Your deputy's hint depends only on the copy's number, the page, the stores, the fluid and the
+  omens, which reach no more than three copies ahead. So it can't go by smudges that are yet to
+  come.
 
 **Checked each time a reign begins**
-- Every seed can be survived. Your deputy, who knows only what the screen can show, first plays the
-  reign through, and you are only dealt one that the deputy survived. It is proved that this check
-  can't be skipped. If twenty draws all fail, you get a fixed reign that a test shows is survivable.
-  That typing the hints wins too is tested.
+- Every seed can be survived. Your deputy first plays the reign through, and you are only dealt one
+  that the deputy survived. It is proved that this check can't be skipped, and that it passes only
+  if the deputy's reign ended at the hundredth copy with something in every store. If twenty draws
+  all fail, you get a fixed reign that a test shows is survivable. It is tested that the deputy
+  plays just as the hints say, and that typing them wins.
 
 **Only tested**
 - Every reading has an effect and a scene, can be reached, and has a different effect if either word
-  changes. This is tested for all 192.
-- Warnings and omens come true, and the same seed and orders give the same reign.
+  changes. `why` gives each word's share, and the shares add up. This is tested for all 192.
+- The ledger, the warnings, the omens and their causes, and the news say what really happens, figure
+  for figure. This is tested on up to twelve reigns, played to the hundredth copy and neglected
+  until they fall, and on pages that the brush has changed.
+- All that the deputy is told can be read off the screen, apart from the age of a Founder's word,
+  which you could count.
+- How often words are smudged, and that the whole program repeats a reign from its seed and orders.
 - Disasters, creeds, the chronicle and the ending, and that different reigns found different
   civilizations.
