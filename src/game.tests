@@ -335,3 +335,9 @@ test "whatever is typed, the answer fits a terminal, and looking costs nothing" 
 
   expect shown.lines().filter(line => line.size > 79) == []
 }
+
+test "a word that is smudged and turns within one 'next 5' is shown damaged first" {
+  var game = Game(1)
+  (earlier, some(_)) = game.answer("next 5").cut_text("'coins' has turned") else panic("no turn")
+  expect earlier.contains("co#ns")
+}
