@@ -295,10 +295,11 @@ test "the warning of a revolt says that it will end the reign just when it will"
 }
 
 type WordNumber = Int where 0 <= it < 24
+type Leap = Int where 1 <= it <= 12
 
 type Move =
-  | wait
-  | delegate
+  | wait(Leap)
+  | delegate(Leap)
   | rescue(WordNumber)
   | restore(WordNumber)
   | insist(WordNumber)
@@ -307,8 +308,8 @@ type Move =
 fn line_for(game: Game, move: Move) -> Text {
   page = game.reign.memo
   match move {
-    :wait => "next 3"
-    :delegate => "deputy 11"
+    :wait(seasons) => "next {seasons}"
+    :delegate(seasons) => "deputy {seasons}"
     :rescue(index) => "rescue {page.spelling(memo.places[index])}"
     :restore(index) => "restore {page.spelling(memo.places[index])}"
     :insist(index) => "restore {page.spelling(memo.places[index])} anyway"
@@ -340,4 +341,50 @@ test "a word that is smudged and turns within one 'next 5' is shown damaged firs
   var game = Game(1)
   (earlier, some(_)) = game.answer("next 5").cut_text("'coins' has turned") else panic("no turn")
   expect earlier.contains("co#ns")
+}
+
+// Whether this is the word, with some of its letters clogged or dropped.
+fn is_blot_of(blot: Str, name: Str) -> Bool {
+  if blot.size != name.size { return false }
+  for index, letter in blot.bytes {
+    if letter is not '#' | '_' and letter != name[index] { return false }
+  }
+
+  true
+}
+
+fn place_of(name: Str) -> memo.Place {
+  memo.places.first_where(place => [0, 1, 2, 3].any(sense => place.spelling(sense) == name))
+    else panic("no such word")
+}
+
+test "whatever is typed, no word turns unless its damage was printed since it was last clean" (
+  seed: u64,
+  moves: List<Move>,
+) {
+  set_time_limit(120s)
+  var game = Game(seed), shown = game.opening()
+  for move in moves + [:delegate(12)] {
+    if not game.is_over() { shown += game.answer(line_for(game, move)) }
+  }
+
+  var blots = List<Text>(), blots_before_clean = Map<memo.Place, Int>()
+  lowered = shown.lower_ascii()
+  for line in lowered.lines() {
+    for token in line.words() {
+      if token.has('#') or token.has('_') { blots.push(token.trim_chars(ascii_set("'().,"))) }
+    }
+
+    [before, name, after, ..] = line.split('\'').list() else continue
+    has_turned = after.starts_with(" has turned")
+    if has_turned {
+      expect blots[(blots_before_clean.get(place_of(name)) else 0)..].any(
+        blot => is_blot_of(blot, name)
+      )
+    }
+
+    if has_turned or before == "you touch up " or before == "you paint out " {
+      blots_before_clean[place_of(name)] = blots.size
+    }
+  }
 }
