@@ -3,9 +3,6 @@
 ## Open questions about the spec
 - **Does the Keeper's own correction count as a word "changing meaning"?** We say no. Copying never
   changes a word that looked clean, but the Keeper may restore a clean error to its founding word.
-- **Has a word "looked damaged" in copies that the Keeper chose to skip?** We say yes. `next N` and
-  `deputy N` print only the last page, so with an N of 4 or more a word can be smudged and turn
-  unseen. If rule 1 is to cover those orders too, they would have to stop at a warning or print it.
 - **Is cleaning a sacred word "fixing" it?** We say no. Only putting the founding word back causes
   revolt. Cleaning the smudges off a sacred error preserves it, and offends nobody.
 - **Survived by whom?** We take "every seed can be survived" to mean from the first season, by a
@@ -35,6 +32,7 @@ The game's `help` gives the prices and limits. These are the rest.
 - The creed with the most sacred words rules if it has three, and a tie goes to the older words.
 - Every year but the first has one disaster, foreseen three copies ahead. Each of the six kinds
   comes four times, and grows with the years. The page can ward one off, but never profit by it.
-- `next N` and `deputy N` don't stop for warnings, and the deputy will cause a revolt if it pays.
+- `next N` and `deputy N` don't stop for warnings. They print the new smudges of each page that they
+  skip. The deputy will cause a revolt if it pays.
 - An age is ten seasons. A fall ends the age early, and sets the last copy beside the first.
 - The end of input is the same as `quit`. The exit code is 0 whether the Office stands or falls.

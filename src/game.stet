@@ -50,7 +50,10 @@ pub fn Game.answer(edit self, line: Str) -> Text uses nothing {
 
 fn Game.pass_seasons(edit self, seasons: Int, is_delegated: Bool) -> Text {
   var out = ""
-  for _ in 0..seasons {
+  for passed in 0..seasons {
+    // The Keeper has seen the first of these pages, and won't be shown the others.
+    if passed > 0 { out += screen.fresh_smudges(@reign) }
+
     ends_age = @reign.copy_number % seasons_per_age == 0
     events = if is_delegated { deputy.serve_season(edit @reign) } else { @reign.pass_season() }
     for event in events { out += @announce(event) }

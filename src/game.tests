@@ -340,7 +340,11 @@ test "whatever is typed, the answer fits a terminal, and looking costs nothing" 
 test "a word that is smudged and turns within one 'next 5' is shown damaged first" {
   var game = Game(1)
   (earlier, some(_)) = game.answer("next 5").cut_text("'coins' has turned") else panic("no turn")
-  expect earlier.contains("co#ns")
+  expect earlier.lines().filter(line => line.starts_with("Smudged")) == [
+    "Smudged in copy 3: coins (co#ns).",
+    "Smudged in copy 4: doors (do#rs), load (l#ad).",
+    "Smudged in copy 5: dam (#am).",
+  ]
 }
 
 // Whether this is the word, with some of its letters clogged or dropped.

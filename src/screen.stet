@@ -49,6 +49,15 @@ pub fn season(reign: Reign) -> Text {
   out + "Correction fluid: {dabs(reign.dabs)}.\n"
 }
 
+// Stands in for a page that is skipped, so that no word turns without having been seen damaged.
+pub fn fresh_smudges(reign: Reign) -> Text {
+  page = reign.memo
+  smudged = places.filter(place => page.word(place).damage?.wear == 1)
+  if smudged.is_empty() { return "" }
+  blots = smudged.map(place => "{page.spelling(place)} ({page.printed_word(place)})")
+  paragraph("Smudged in copy {reign.copy_number}: {blots.join(", ")}.")
+}
+
 fn looming(reign: Reign) -> Text {
   var out = ""
   for omen in reign.omens() {
