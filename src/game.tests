@@ -392,3 +392,11 @@ test "whatever is typed, no word turns unless its damage was printed since it wa
     }
   }
 }
+
+// 'forms' turns first. "File the forts" is [0, -2, 1], and "Pile the forts" is [1, -1, 0].
+test "a warning doesn't blame a word for what the other word of its sentence will do" {
+  var game = Game(1)
+  shown = game.answer("next 6")
+  [warning] = shown.lines().filter(line => line.starts_with("  in 3  file ")) else panic("no row")
+  expect figures(warning) == [1, 1, -1]
+}
