@@ -131,6 +131,48 @@ test "the words that will turn are just those that do, and the ledger changes as
   expect turns_at_the_end > 0
 }
 
+// The words that a row under "Words that will turn" names.
+fn warned_of(page: Memo, warning: Str) -> List<Place> {
+  (label, _) = warning.cut_text(" -> ")
+  places.filter(place => label.split_in(ascii_set(" ,")).has(page.spelling(place)))
+}
+
+test "a warning's figures are what rescuing its words prevents, and no change is counted twice" {
+  set_time_limit(120s)
+  var shared_sentences = 0, double_turns = 0
+  for reign in positions(reigns: 6) {
+    shown = season(reign)
+    for (copies, when) in distances {
+      (eve, later) = (left_alone(reign, copies - 1), left_alone(reign, copies))
+      if later.is_over() { continue }
+
+      warnings = lines_starting(shown, "  {when}  ")
+      expect column_totals(warnings) == amounts(later.memo.effect().minus(eve.memo.effect()))
+      for warning in warnings {
+        named = warned_of(reign.memo, warning)
+        if reign.dabs < named.size { continue }
+
+        var careful = copy reign
+        for place in named { _ = careful.apply(:rescue, place) }
+        kept = left_alone(careful, copies)
+        if kept.is_over() { continue }
+        expect figures(warning) == amounts(later.memo.effect().minus(kept.memo.effect()))
+
+        department = named[0].department
+        if eve.memo.reading(department) != reign.memo.reading(department) { shared_sentences += 1 }
+        if Part.all.all(part => {
+          eve.memo.word(Place { department, part }).ripe_sense() is not none
+        }) {
+          double_turns += 1
+        }
+      }
+    }
+  }
+
+  // Both words of a sentence have turned, one after the other and both at once.
+  expect shared_sentences > 0 and double_turns > 0
+}
+
 test "an omen names each disaster of the next three copies, at the price that it then takes" {
   set_time_limit(120s)
   var repriced = 0, fatal = 0, omens_at_the_end = 0
