@@ -26,6 +26,8 @@ The game's `help` gives the prices and limits. These are the rest.
 - Only a sentence's verb and noun wear. A word turns only into one that fits its legible letters.
 - A reading's effect is its verb's own effect, plus its noun's worth times 2, 1 or -1, as the verb
   cherishes, uses or spurns it.
+- A warning's figures are what that turn will change, after any turn that is due before it. Two
+  words of a sentence that turn at once share a row. Damage too late to turn by copy 100 has none.
 - The first copy is the founding memo. The hundredth is obeyed for its season too, and can be fatal.
 - A sacred word can still wear into another, even the Founder's. That causes no revolt.
 - Restoring a sacred word has to be confirmed with `anyway`. The revolt can end the reign at once.

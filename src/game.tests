@@ -58,11 +58,12 @@ test "a word turns just when and how the screen last warned that it would" (seed
     if game.is_over() { break }
 
     turned = memo.places.filter(place => game.reign.memo.spelling(place) != before.spelling(place))
-    expect turned.size == warnings.size
+    expect turned.size == warnings.sum(line => line.count(",") + 1)
     for place in turned {
       sentence = game.reign.memo.reading(place.department).sentence()
       expect warnings.any(
-        line => line.contains(" {before.spelling(place)} ") and line.contains(sentence)
+        line => line.replace(",", " ").contains(" {before.spelling(place)} ")
+          and line.contains(sentence)
       )
     }
   }

@@ -98,6 +98,33 @@ test "a revolt is called fatal at a loyalty of 40, and not at 41" {
   expect warning.contains("will end your reign") == (loyalty == 40)
 }
 
+// Every way that a word in this place can be about to turn.
+fn ripe_words(place: Place) -> List<Word> {
+  var words = List<Word>()
+  for sense in 0..4 {
+    for toward in place.look_alikes(sense) {
+      words.push(Word { sense, damage: Damage { toward, wear: 3 } })
+    }
+  }
+
+  words
+}
+
+test "two words of a sentence that turn at once share a row, which always fits its columns" {
+  for department in Department.all {
+    (verb, noun) = (Place { department, part: :verb }, Place { department, part: :noun })
+    for verb_word in ripe_words(verb) {
+      for noun_word in ripe_words(noun) {
+        page = Memo {}.with_word(verb, verb_word).with_word(noun, noun_word)
+        shown = screen.season(Reign { fate: 1, memo: page })
+        [row] = shown.lines().filter(line => line.contains(" -> ")) else panic("not one row")
+        expect row.starts_with("  next  {page.spelling(verb)}, {page.spelling(noun)} -> ")
+        expect row.size == 78
+      }
+    }
+  }
+}
+
 test "a ruling creed brings its blessing" {
   (young, old_enough) = (11, 12)
   wild = ["stag", "ram", "cows"]

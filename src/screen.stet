@@ -139,22 +139,26 @@ pub fn refusal(reign: Reign, remedy: Remedy, place: Place, reason: Refusal) -> T
   })
 }
 
-// Lists the damaged words, most urgent first, with how their sentences will differ from today's.
+// Lists the damaged words, most urgent first, with what each turn will change.
 fn wearing(reign: Reign) -> Text {
-  var rows = List<(Int, Text)>()
-  for place in places {
-    damage = reign.memo.word(place).damage else continue
-    copies = damage.copies_left()
-    if reign.copy_number + copies > last_copy { continue }
-    later = reign.memo.ripened(copies).reading(place.department)
-    change = later.effect().minus(reign.memo.reading(place.department).effect())
-    label = "  {how_soon(copies)}  {reign.memo.spelling(place).pad_end(7)} -> {later.sentence()}"
-    rows.push((copies, change_row(label, change)))
+  var rows = ""
+  for copies in 1..=min(damaged_copies, last_copy - reign.copy_number) {
+    (eve, later) = (reign.memo.ripened(copies - 1), reign.memo.ripened(copies))
+    for department in Department.all {
+      (was, now) = (eve.reading(department), later.reading(department))
+      if now == was { continue }
+
+      // A verb multiplies its noun, so two words that turn at once have only a joint effect.
+      names = Part.all
+        .map(part => Place { department, part })
+        .filter(place => later.spelling(place) != eve.spelling(place))
+        .map(place => eve.spelling(place))
+      label = "  {how_soon(copies)}  {names.join(", ").pad_end(7)} -> {now.sentence()}"
+      rows += change_row(label, now.effect().minus(was.effect()))
+    }
   }
 
-  if rows.is_empty() { return "" }
-  rows.sort_by(entry => entry.0)
-  "\nWords that will turn unless you rescue them:\n" + rows.map(entry => entry.1).join("")
+  if rows.is_empty() { "" } else { "\nWords that will turn unless you rescue them:\n" + rows }
 }
 
 // Traces a sentence's effect to its two words.

@@ -114,15 +114,20 @@ test "the words that will turn are just those that do, and the ledger changes as
 
       warnings = lines_starting(shown, "  {when}  ")
       turned = places.filter(place => later.memo.spelling(place) != eve.memo.spelling(place))
-      expect warnings.size == turned.size
-      for index, place in turned {
-        sentence = later.memo.reading(place.department).sentence()
-        name = reign.memo.spelling(place)
-        expect warnings[index].starts_with("  {when}  {name.pad_end(7)} -> {sentence} ")
+      var departments = turned.map(place => place.department)
+      departments.dedup()
+      expect warnings.size == departments.size
+      for index, department in departments {
+        sentence = later.memo.reading(department).sentence()
+        names = turned
+          .filter(place => place.department == department)
+          .map(place => reign.memo.spelling(place))
+          .join(", ")
+        expect warnings[index].starts_with("  {when}  {names.pad_end(7)} -> {sentence} ")
 
-        today = sentence_figures(shown, place.department)
-        then = sentence_figures(season(later), place.department)
-        expect figures(warnings[index]) == [0, 1, 2].map(column => then[column] - today[column])
+        before = sentence_figures(season(eve), department)
+        then = sentence_figures(season(later), department)
+        expect figures(warnings[index]) == [0, 1, 2].map(column => then[column] - before[column])
         if later.copy_number == 100 { turns_at_the_end += 1 }
       }
     }
