@@ -401,3 +401,13 @@ test "a warning doesn't blame a word for what the other word of its sentence wil
   [warning] = shown.lines().filter(line => line.starts_with("  in 3  file ")) else panic("no row")
   expect figures(warning) == [1, 1, -1]
 }
+
+test "a revolt that unseats a creed, or hands the Office to another, is told in the news" {
+  (seed, seasons, name, news) = each(
+    (1, 48, "wire", "No creed now rules the Office."),
+    (4, 76, "grill", "The Revel now rules the Office: food -2, loyalty +5."),
+  )
+  var game = Game(u64(seed))
+  expect game.answer("deputy {seasons}").contains("The Market rules")
+  expect game.answer("restore {name} anyway").lines().has(news)
+}
