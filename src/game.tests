@@ -1,5 +1,5 @@
 // These tests know only what a player knows: the text on the screen.
-import ./creed { ruling_creed }
+import ./creed { Creed, ruling_creed }
 import ./ending
 import ./memo
 import ./playing { figures, positions }
@@ -410,4 +410,25 @@ test "a revolt that unseats a creed, or hands the Office to another, is told in 
   var game = Game(u64(seed))
   expect game.answer("deputy {seasons}").contains("The Market rules")
   expect game.answer("restore {name} anyway").lines().has(news)
+}
+
+test "whatever is typed, the news names each new ruler at once, and never the same one twice" (
+  seed: u64,
+  moves: List<Move>,
+) {
+  set_time_limit(120s)
+  var game = Game(seed), named: Creed? = none
+
+  // Creeds take decades to form, so the deputy plays the first years and the last.
+  for move in List.filled(4, Move.delegate(10)) + moves + List.filled(60, Move.delegate(1)) {
+    if game.is_over() { break }
+    for line in game.answer(line_for(game, move)).lower_ascii().lines() {
+      (title, some(_)) = line.cut_text(" now rules the office") else continue
+      ruler = Creed.all.first_where(creed => creed.title.lower_ascii() == title)
+      expect ruler != named
+      named = ruler
+    }
+
+    expect named == ruling_creed(game.reign.memo)
+  }
 }
