@@ -95,7 +95,7 @@ pub fn serve_season(edit reign: Reign) -> List<Event> {
 
   var events = List<Event>()
   while advice(reign) is some(given) {
-    events.push(reign.apply(given.remedy, given.place) catch _ { panic("advice is never refused") })
+    events += reign.apply(given.remedy, given.place) catch _ { panic("advice is never refused") }
   }
 
   events + reign.pass_season()

@@ -56,7 +56,7 @@ fn Game.pass_seasons(edit self, seasons: Int, is_delegated: Bool) -> Text {
 
     ends_age = @reign.copy_number % seasons_per_age == 0
     events = if is_delegated { deputy.serve_season(edit @reign) } else { @reign.pass_season() }
-    for event in events { out += @announce(event) }
+    out += @announce(events)
     if ends_age or @reign.is_over() { out += @close_age() }
     if @reign.is_over() { break }
   }
@@ -79,18 +79,18 @@ fn Game.mend(edit self, mending: Mending) -> Text {
     return screen.revolt_warning(@reign, place)
   }
 
-  event = @reign.apply(remedy, place) catch refusal {
+  events = @reign.apply(remedy, place) catch refusal {
     return screen.refusal(@reign, remedy, place, refusal)
   }
 
-  news = @announce(event)
+  news = @announce(events)
   if not @reign.is_over() { return news + screen.outlook(@reign) }
   news + @close_age() + @view()
 }
 
-fn Game.announce(edit self, event: Event) -> Text {
-  @chronicle.witness(event)
-  screen.news(event)
+fn Game.announce(edit self, events: [Event]) -> Text {
+  for event in events { @chronicle.witness(event) }
+  events.map(event => screen.news(event)).join("")
 }
 
 fn Game.close_age(edit self) -> Text { "\n{@chronicle.close_age(@reign)}\n" }

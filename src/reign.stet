@@ -195,10 +195,13 @@ fn page_events(before: Memo, after: Memo) -> List<Event> {
     if now.is_sacred() and not was.is_sacred() { events.push(:hallowed(change)) }
   }
 
-  ruler = ruling_creed(after)
-  if ruler != ruling_creed(before) { events.push(:new_ruler(ruler)) }
+  events + succession(before, after)
+}
 
-  events
+// The news of a change of ruler, which the copier or the brush can bring about.
+fn succession(before: Memo, after: Memo) -> List<Event> {
+  ruler = ruling_creed(after)
+  if ruler == ruling_creed(before) { [] } else { [:new_ruler(ruler)] }
 }
 
 pub fn Reign.refusal(self, remedy: Remedy, place: Place) -> Refusal? {
@@ -213,7 +216,7 @@ pub fn Reign.would_cause_revolt(self, remedy: Remedy, place: Place) -> Bool {
   remedy is :restore and @memo.word(place).is_sacred()
 }
 
-pub fn Reign.apply(edit self, remedy: Remedy, place: Place) -> Event {
+pub fn Reign.apply(edit self, remedy: Remedy, place: Place) -> List<Event> {
   require not @is_over()
   claim @fate == old @fate
 
@@ -242,12 +245,12 @@ pub fn Reign.apply(edit self, remedy: Remedy, place: Place) -> Event {
   // Restoring a sacred word causes revolt. No other use of the brush touches the stores.
   spec is_sacrilege = remedy is :restore and target.sense != 0 and target.age >= 12
   spec lost = Stores { loyalty: if is_sacrilege { 40 } else { 0 } }
-  claim if succeeds { (result is :revolt(_)) == is_sacrilege }
+  claim if succeeds { result.any(event => event is :revolt(_)) == is_sacrilege }
   claim if succeeds { @stores == (old @stores).minus(lost) }
 
   if @refusal(remedy, place) is some(reason) { fail reason }
   is_revolt = @would_cause_revolt(remedy, place)
-  was: Text = @memo.spelling(place)
+  before = @memo
   mended = match remedy {
     :rescue => Word { ..@memo.word(place), damage: none }
     :restore => Word {}
@@ -255,13 +258,19 @@ pub fn Reign.apply(edit self, remedy: Remedy, place: Place) -> Event {
 
   @dabs -= remedy.dabs
   @memo = @memo.with_word(place, mended)
-  change = Change { place, was, reading: @memo.reading(place.department) }
-  if remedy is :rescue { return :rescued(change) }
-  if not is_revolt { return :restored(change) }
+  if is_revolt {
+    @stores.loyalty -= revolt_cost
+    if @stores.loyalty <= 0 { @outcome = :fell(:loyalty) }
+  }
 
-  @stores.loyalty -= revolt_cost
-  if @stores.loyalty <= 0 { @outcome = :fell(:loyalty) }
-  :revolt(change)
+  change = Change { place, was: before.spelling(place), reading: @memo.reading(place.department) }
+  stroke: Event = match remedy {
+    :rescue => :rescued(change)
+    :restore if is_revolt => :revolt(change)
+    :restore => :restored(change)
+  }
+
+  [stroke] + succession(before, @memo)
 }
 
 // Two Keepers who share a fate meet the same disasters, whatever each has done.

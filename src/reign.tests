@@ -77,9 +77,9 @@ test "an error becomes sacred in its twelfth copy, and a Founder's word never do
 test "restoring a sacred word causes revolt, and rescuing one doesn't" {
   sacred = Word { sense: 1, age: 12, damage: Damage { toward: 2, wear: 1 } }
   var reign = reign_with(sacred)
-  expect reign.apply(:rescue, payee) is :rescued(_)
+  expect reign.apply(:rescue, payee) is [:rescued(_)]
   expect reign.stores.loyalty == 80 and reign.memo.word(payee).is_sacred()
-  expect reign.apply(:restore, payee) is :revolt(_)
+  expect reign.apply(:restore, payee) is [:revolt(_)]
   expect reign.stores.loyalty == 40 and not reign.is_over()
 
   var shaky = Reign { ..reign_with(sacred), stores: Stores { food: 9, money: 9, loyalty: 40 } }
