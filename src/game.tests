@@ -432,3 +432,11 @@ test "whatever is typed, the news names each new ruler at once, and never the sa
     expect named == ruling_creed(game.reign.memo)
   }
 }
+
+test "the bill of a disaster that is more than warded off adds up to nothing" {
+  var game = Game(3)
+  _ = game.answer("deputy 6")
+  rows = game.answer("omens").lines()[1..].map(line => figures(line))
+  expect rows[rows.size - 1] == [0, 0, 0]
+  expect [0, 1, 2].map(column => rows.sum(row => row[column])) == [0, 0, 0]
+}
