@@ -232,11 +232,13 @@ test "the causes that 'omens' lists add up to what the disaster takes, and hold 
         continue
       }
 
-      sums = column_totals(rows[..rows.size - 1])
       expect figures(rows[rows.size - 1]) == amounts(hazard.store.by(-cost))
-      expect sums.map(sum => min(sum, 0)) == amounts(hazard.store.by(-cost))
+      expect column_totals(rows[..rows.size - 1]) == amounts(hazard.store.by(-cost))
       expect rows == bill(later, later.copy_number)
-      if sums.any(sum => sum > 0) { warded_off += 1 }
+      if later.disaster_now()?.causes(later.memo).sum(cause => cause.cost) is some(sum)
+          and sum < 0 {
+        warded_off += 1
+      }
     }
   }
 
