@@ -76,8 +76,12 @@ pub fn omens(reign: Reign) -> Text {
   for omen in reign.omens() {
     page = reign.memo.ripened(omen.copy_number - reign.copy_number)
     out += row("{capitalized(omen.hazard.title)}, at copy {omen.copy_number}", store => store.name)
-    for cause in omen.causes(page) {
-      out += change_row("  {cause.label}", omen.hazard.store.by(-cause.cost))
+    (causes, target) = (omen.causes(page), omen.hazard.store)
+    for cause in causes { out += change_row("  {cause.label}", target.by(-cause.cost)) }
+
+    spare = -causes.sum(cause => cause.cost)
+    if spare > 0 {
+      out += change_row("  Spare protection brings no profit", target.by(-spare))
     }
 
     out += change_row("  In all, if you do nothing", omen.effect(page))

@@ -235,10 +235,7 @@ test "the causes that 'omens' lists add up to what the disaster takes, and hold 
       expect figures(rows[rows.size - 1]) == amounts(hazard.store.by(-cost))
       expect column_totals(rows[..rows.size - 1]) == amounts(hazard.store.by(-cost))
       expect rows == bill(later, later.copy_number)
-      if later.disaster_now()?.causes(later.memo).sum(cause => cause.cost) is some(sum)
-          and sum < 0 {
-        warded_off += 1
-      }
+      if rows.any(line => line.starts_with("  Spare protection")) { warded_off += 1 }
     }
   }
 
