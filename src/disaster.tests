@@ -51,3 +51,30 @@ test "no noun has a say in two hazards, since the screen would name only one" {
     expect Hazard.all.count(hazard => influence(hazard, noun) != 0) <= 1
   }
 }
+
+test "each hazard strikes its own store, and costs one more with every year" {
+  (hazard, in_year_ten) = each(
+    (Hazard.flood, Stores { food: -16 }),
+    (Hazard.mice, Stores { food: -20 }),
+    (Hazard.audit, Stores { money: -2 }),
+    (Hazard.takeover, Stores { money: -20 }),
+    (Hazard.schism, Stores { loyalty: -6 }),
+    (Hazard.cold, Stores { loyalty: -26 }),
+  )
+  for year in 10..=25 {
+    expect Disaster { hazard, year, copy_number: year * 4 }.effect(Memo {})
+      == in_year_ten.plus(hazard.store.by(10 - year))
+  }
+}
+
+test "in any year, the fate can bring any hazard in any season" {
+  for year in 2..=25 {
+    var seen = Set<(Hazard, Int)>()
+    for fate in 0..400 {
+      disaster = disaster_of_year(u64(fate), year) else panic("a quiet year")
+      seen.add((disaster.hazard, disaster.copy_number))
+    }
+
+    expect seen.size == 6 * 4
+  }
+}
