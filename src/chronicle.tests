@@ -37,3 +37,9 @@ test "an age quotes two readings, and none is ever quoted twice" {
   [last] = chronicle.quote(readings) else panic("one reading was left")
   expect last.starts_with("It was written, \"Pay the stars.\"")
 }
+
+test "an age is remembered for its leanest store if that is below 40, or else for its fullest" {
+  expect fortunes(Stores { food: 150, money: 39, loyalty: 60 }).contains("the treasury echoed")
+  expect fortunes(Stores { food: 150, money: 39, loyalty: 38 }).contains("the people muttered")
+  expect fortunes(Stores { food: 150, money: 40, loyalty: 60 }).contains("its lunches")
+}

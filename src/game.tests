@@ -1,8 +1,10 @@
 // These tests know only what a player knows: the text on the screen.
 import ./creed { Creed, ruling_creed }
+import ./disaster { disaster_of_year }
 import ./ending
 import ./memo
 import ./playing { figures, positions }
+import ./prose { listed }
 import ./stores { Stores }
 import ./vocabulary { Department }
 import ./word { Word }
@@ -439,4 +441,42 @@ test "the bill of a disaster that is more than warded off adds up to nothing" {
   rows = game.answer("omens").lines()[1..].map(line => figures(line))
   expect rows[rows.size - 1] == [0, 0, 0]
   expect [0, 1, 2].map(column => rows.sum(row => row[column])) == [0, 0, 0]
+}
+
+// The quoted word of each line that begins this way.
+fn words_after(shown: Str, opening: Str) -> List<Text> {
+  shown.lines().filter_map(line => line.strip_prefix(opening).map(rest => "{rest.cut('\'').0}"))
+}
+
+test "each age records its disasters, sacred words, revolts and new ruler, and no others" {
+  set_time_limit(120s)
+  var game = Game(u64(each(0..6))), last_ruler: Creed? = none
+  order = each("deputy 10", "next 10")
+  while not game.is_over() {
+    first = game.reign.copy_number
+    news = game.answer(order)
+    account = game.chronicle.ages[first / 10].account.replace("\n  |", "")
+
+    for year in 2..=25 {
+      due = disaster_of_year(game.reign.fate, year) else panic("a quiet year")
+      expect account.contains("In year {year} came {due.hazard.title},")
+        == (first <= due.copy_number <= min(first + 9, game.reign.copy_number))
+    }
+
+    holy = words_after(news, "Nobody now doubts '")
+    expect account.contains("took for holy") == not holy.is_empty()
+    expect holy.is_empty() or account.contains("took for holy {listed(holy)}.")
+
+    defiled = words_after(news, "You paint out '").filter(name => name == name.upper_ascii())
+    expect account.contains("laid the brush") == news.contains("REVOLT!")
+    expect defiled.is_empty() or account.contains("laid the brush upon {listed(defiled)},")
+    expect account.contains("brush lay dry")
+      == not (news.contains("You touch up") or news.contains("You paint out"))
+
+    ruler = ruling_creed(game.reign.memo)
+    crowned = Creed.all.filter(creed => account.contains("And {creed.title} had dominion"))
+    expect crowned == Creed.all.filter(creed => ruler == creed and last_ruler != creed)
+    expect account.contains("no creed had the mastery") == (ruler is none and ruler != last_ruler)
+    last_ruler = ruler
+  }
 }
