@@ -480,3 +480,9 @@ test "each age records its disasters, sacred words, revolts and new ruler, and n
     last_ruler = ruler
   }
 }
+
+test "the seed that the opening and the ending give is the one that replays the reign" {
+  var game = Game(7)
+  expect game.opening().starts_with("THE HUNDREDTH COPY (seed 7)\n")
+  expect game.answer(each("deputy 100", "next 100")).ends_with("start with --seed 7.\n")
+}

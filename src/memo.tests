@@ -96,3 +96,19 @@ test "the dice show every face, and are thrown anew for each copy and each fate"
   expect chances.size == 36 and chances.all(chance => 0 <= chance < 36)
   expect choices.size == 6 and choices.all(pick => 0 <= pick < 6)
 }
+
+test "every blot finds its own word, and no two places can be printed the same" {
+  var owners = Map<Text, Place>()
+  for place in places {
+    for sense in 0..4 {
+      for toward in place.look_alikes(sense) {
+        for wear in 1..=3 {
+          page = Memo {}.with_word(place, Word { sense, damage: Damage { toward, wear } })
+          blot = page.printed_word(place)
+          expect page.find(blot) == place and page.find(place.spelling(sense)) == place
+          expect owners.get_or_insert(blot, place) == place
+        }
+      }
+    }
+  }
+}

@@ -74,3 +74,4 @@ expect parse("next 0") fails :bad_seasons
 expect parse("why 13") fails :bad_sentence
 expect parse("why -9223372036854775808") fails :bad_sentence
 expect parse("dance") fails :unknown_order
+expect parse("restore stag later") fails :no_word

@@ -1,3 +1,4 @@
+import ./ending { epilogue }
 import ./pages { with_errors }
 import ./screen
 import ./word { Damage }
@@ -24,6 +25,7 @@ test "the Office falls when a store reaches zero, even in the last season" {
     _ = reign.pass_season()
     expect reign.outcome == outcome
     expect reign.memo == page
+    expect epilogue(reign, []).contains("| THE HUNDREDTH COPY\n")
   }
 }
 
