@@ -99,7 +99,7 @@ test "a sacred word is only restored if the Keeper insists" {
   place = play_until(edit game, word => word.is_sacred())
   before = game.reign
   name = before.memo.spelling(place)
-  expect game.answer("restore {name}").contains("means revolt")
+  expect game.answer("restore {name}").contains("To restore it means revolt")
   expect game.reign == before
   expect game.answer("restore {name} anyway").contains("REVOLT!")
   expect game.reign.stores.loyalty == before.stores.loyalty - 40

@@ -113,7 +113,7 @@ pub fn revolt_warning(reign: Reign, place: Place) -> Text {
   name = reign.memo.spelling(place)
   doom = if reign.stores.loyalty <= revolt_cost { ", which will end your reign" } else { "" }
   paragraph(
-    "'{name}' is sacred. To touch it means revolt: loyalty -{revolt_cost}{doom}. "
+    "'{name}' is sacred. To restore it means revolt: loyalty -{revolt_cost}{doom}. "
       + "If you are sure, type 'restore {name} anyway'."
   )
 }
