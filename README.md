@@ -42,6 +42,8 @@ that return, so they don't rule out a crash.
 - A rescue or a restoration succeeds just when the word needs it and you can pay, costs 1 dab or 2,
   and touches no other word. One that is refused changes nothing. Finding the word that you named is
   only tested.
+- Only `next`, `deputy`, `rescue` and `restore` change the reign, and asking for N seasons passes
+  just N, unless the reign ends first. Reading your line as an order is only tested.
 - Restoring a sacred error causes a revolt that costs 40 loyalty. No season and no other use of the
   brush causes one, and no other use of the brush touches the stores.
 - Nothing that you do changes which disasters come or when, or the copier's luck. If two Keepers of

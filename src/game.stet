@@ -28,6 +28,9 @@ pub fn Game.answer(edit self, line: Str) -> Text uses nothing {
   require not @is_over()
   claim @reign.fate == old @reign.fate
 
+  // Looking, asking, quitting and mistyping cost nothing.
+  claim @reign == old @reign or orders.parse returned :next(_) | :delegate(_) | :mend(_)
+
   order = orders.parse(line) catch mistake { return paragraph(mistake.message) }
   match order {
     :next(seasons) => @pass_seasons(seasons, is_delegated: false)
@@ -49,6 +52,9 @@ pub fn Game.answer(edit self, line: Str) -> Text uses nothing {
 }
 
 fn Game.pass_seasons(edit self, seasons: Int, is_delegated: Bool) -> Text {
+  // Just as many seasons pass as were asked for, unless the reign ends first.
+  claim @reign.is_over() or @reign.copy_number == old @reign.copy_number + max(seasons, 0)
+
   var out = ""
   for passed in 0..seasons {
     // The Keeper has seen the first of these pages, and won't be shown the others.

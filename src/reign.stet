@@ -67,7 +67,7 @@ pub type Reign {
   pub readonly dabs: Int = dabs_per_year,
   pub readonly outcome: Outcome = :reigning,
 }
-  claim 0 <= @dabs <= bottle_size
+  claim 0 <= @dabs <= 6
 
   // The Office has fallen just when a store has run out, and for want of such a store.
   claim (@outcome is :fell(_)) == (@stores.food <= 0 or @stores.money <= 0 or @stores.loyalty <= 0)
@@ -142,7 +142,7 @@ pub fn Reign.pass_season(edit self) -> List<Event> {
     == if @is_over() { old @memo } else { (old @memo).copied(copier_luck(@fate, @copy_number)) }
   claim every store: Store {
     @stores.amount(store)
-      == min((old @stores).amount(store) + (old self).forecast().amount(store), store_limit)
+      == min((old @stores).amount(store) + (old self).forecast().amount(store), 150)
   }
 
   // No copy is skipped, and the reign is survived only by obeying the hundredth without a fall.
