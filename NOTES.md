@@ -5,13 +5,16 @@
   changes a word that looked clean, but the Keeper may restore a clean error to its founding word.
 - **Is cleaning a sacred word "fixing" it?** We say no. Only putting the founding word back causes
   revolt. Cleaning the smudges off a sacred error preserves it, and offends nobody.
+- **Should the order `fix` undo an error?** The spec uses the word that way, but here it is a
+  spelling of `rescue` that `help` doesn't list. So `fix stag` on a damaged error spends a dab to
+  keep the error. It could mean `restore` when the word is an error, or be dropped.
 - **Survived by whom?** We take "every seed can be survived" to mean from the first season, by a
   Keeper who knows only what the screen shows. A reign can still be played into a hopeless state.
 
 ## Rules that must always hold
 1. A word never changes meaning unless I have seen it damaged first.
 2. Every reading does something, and changing either of its words changes what it does.
-3. My food, money and loyalty move by just what the page and the forecast said they would.
+3. My food, money and loyalty move by just what the page and the forecast said, up to their limit.
 4. Whatever seed I am given, there is a way to reach the hundredth copy.
 5. I never spend fluid that I don't have, and an order that is refused costs me nothing.
 6. An error left long enough becomes sacred. Restoring it causes revolt, and nothing else does.
@@ -26,12 +29,14 @@ The game's `help` gives the prices and limits. These are the rest.
 - Only a sentence's verb and noun wear. A word turns only into one that fits its legible letters.
 - A reading's effect is its verb's own effect, plus its noun's worth times 2, 1 or -1, as the verb
   cherishes, uses or spurns it.
-- A warning's figures are what that turn will change, after any turn that is due before it. Two
-  words of a sentence that turn at once share a row. Damage too late to turn by copy 100 has none.
+- A warning's figures are what that turn will change in its sentence's effect, after any turn that
+  is due before it. They leave out what it does to creeds and disasters. Two words of a sentence
+  that turn at once share a row, and damage that is too late to turn by copy 100 has none.
 - The first copy is the founding memo. The hundredth is obeyed for its season too, and can be fatal.
 - A sacred word can still wear into another, even the Founder's. That causes no revolt.
 - Restoring a sacred word has to be confirmed with `anyway`. The revolt can end the reign at once.
-- The creed with the most sacred words rules if it has three, and a tie goes to the older words.
+- The creed with the most sacred words rules if it has three, and a tie goes to the older words,
+  by the sum of their ages, and then to the creed that `creeds` lists first.
 - Every year but the first has one disaster, foreseen three copies ahead. Each of the six kinds
   comes four times, and grows with the years. The page can ward one off, but never profit by it.
 - `next N` and `deputy N` don't stop for warnings. They print the new smudges of each page that they

@@ -69,6 +69,9 @@ that return, so they don't rule out a crash.
 - The ledger, the warnings, the omens and their causes, and the news say what really happens, figure
   for figure. This is tested on up to twelve reigns, played to the hundredth copy and neglected
   until they fall, and on pages that the brush has changed.
+- A warning's figures are just what rescuing its words prevents, and an omen's causes add up to its
+  total. Whatever orders you give, even ones that skip copies, a word's damage is printed before it
+  turns, and the news names each change of ruler.
 - All that the deputy is told can be read off the screen, apart from the age of a Founder's word,
   which you could count.
 - How often words are smudged, and that the whole program repeats a reign from its seed and orders.
