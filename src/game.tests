@@ -486,3 +486,13 @@ test "the seed that the opening and the ending give is the one that replays the 
   expect game.opening().starts_with("THE HUNDREDTH COPY (seed 7)\n")
   expect game.answer(each("deputy 100", "next 100")).ends_with("start with --seed 7.\n")
 }
+
+test "'fix' paints out a damaged error, and doesn't preserve it" {
+  var game = Game(2)
+  _ = game.answer("next 5")
+  expect game.answer("fix beast").lines() == [
+    "You paint out 'beast': \"Hire the best at once.\"",
+    "    The best were hired, at a price, and mentioned it often.",
+    "This season: food +3, money +3, loyalty +4. Fluid left: 4 dabs.",
+  ]
+}
