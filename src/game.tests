@@ -496,3 +496,51 @@ test "'fix' paints out a damaged error, and doesn't preserve it" {
     "This season: food +3, money +3, loyalty +4. Fluid left: 4 dabs.",
   ]
 }
+
+test "'fix' leaves the Founder's word, clean, or else it changes nothing" {
+  set_time_limit(120s)
+  var mended = Set<(Bool, Bool, Bool)>()
+  for reign in positions(reigns: 2) {
+    for place in memo.places {
+      for insistence in ["", " anyway"] {
+        var game = game_at(reign)
+        answer = game.answer("fix {reign.memo.spelling(place)}{insistence}")
+        if not answer.starts_with("You ") {
+          expect game == game_at(reign)
+          continue
+        }
+
+        expect game.reign.memo.printed_word(place) == place.spelling(0)
+        was = reign.memo.word(place)
+        mended.add((was.is_error(), was.is_sacred(), was.damage is none))
+      }
+    }
+  }
+
+  // It has mended a damaged Founder's word, and errors that were clean or not, and sacred or not.
+  expect mended.size == 5
+}
+
+test "'fix' is just 'restore' on an error, and just 'rescue' on a Founder's word" {
+  set_time_limit(120s)
+  var bottles = Set<Int>()
+  for reign in positions(reigns: 2) {
+    bottles.add(reign.dabs)
+    for place in memo.places {
+      for insistence in ["", " anyway"] {
+        name = reign.memo.spelling(place)
+        twin = if name == place.spelling(0) {
+          "rescue {name}"
+        } else {
+          "restore {name}{insistence}"
+        }
+
+        var fixed = game_at(reign), expected = game_at(reign)
+        expect fixed.answer("fix {name}{insistence}") == expected.answer(twin)
+        expect fixed == expected
+      }
+    }
+  }
+
+  expect bottles.size == 7
+}
