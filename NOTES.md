@@ -5,9 +5,6 @@
   changes a word that looked clean, but the Keeper may restore a clean error to its founding word.
 - **Is cleaning a sacred word "fixing" it?** We say no. Only putting the founding word back causes
   revolt. Cleaning the smudges off a sacred error preserves it, and offends nobody.
-- **Should the order `fix` undo an error?** The spec uses the word that way, but here it is a
-  spelling of `rescue` that `help` doesn't list. So `fix stag` on a damaged error spends a dab to
-  keep the error. It could mean `restore` when the word is an error, or be dropped.
 - **Survived by whom?** We take "every seed can be survived" to mean from the first season, by a
   Keeper who knows only what the screen shows. A reign can still be played into a hopeless state.
 
@@ -23,6 +20,8 @@
 8. If I do nothing and the Office lasts, every warning and omen comes true, at the figure it gave.
 9. The Office falls just when a store runs out, and endures only by obeying the hundredth copy.
 10. My deputy knows only what the screen can show.
+11. When `fix` is carried out, the word is the Founder's and is clean. When it is refused, it costs
+    nothing.
 
 ## Other rules that a player will notice
 The game's `help` gives the prices and limits. These are the rest.
@@ -35,6 +34,9 @@ The game's `help` gives the prices and limits. These are the rest.
 - The first copy is the founding memo. The hundredth is obeyed for its season too, and can be fatal.
 - A sacred word can still wear into another, even the Founder's. That causes no revolt.
 - Restoring a sacred word has to be confirmed with `anyway`. The revolt can end the reign at once.
+- On an error, damaged or clean, `fix` is exactly `restore`, with its price, news, refusals and
+  `anyway`, and never falls back on a rescue. On a Founder's word it is exactly `rescue`, and
+  `anyway` makes no difference.
 - The creed with the most sacred words rules if it has three, and a tie goes to the older words,
   by the sum of their ages, and then to the creed that `creeds` lists first.
 - Every year but the first has one disaster, foreseen three copies ahead. Each of the six kinds

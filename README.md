@@ -18,8 +18,9 @@ found creeds, a disaster comes every year, and a chronicle records it all.
 
 Press Enter to make the next copy. The screen lists each damaged word, what it will turn into, and
 what that will change. `rescue WORD` keeps it as it is, and `restore WORD` brings back the Founder's
-word in place of an error. `why 1` traces a sentence's effect to its words, `hint` asks your deputy,
-and `help` has the rest. A reign is played in one sitting, and nothing is saved.
+word in place of an error. `fix WORD` does whichever of them leaves the Founder's word. `why 1`
+traces a sentence's effect to its words, `hint` asks your deputy, and `help` has the rest. A reign
+is played in one sitting, and nothing is saved.
 
 ## How sure we are
 
@@ -42,8 +43,8 @@ that return, so they don't rule out a crash.
 - A rescue or a restoration succeeds just when the word needs it and you can pay, costs 1 dab or 2,
   and touches no other word. One that is refused changes nothing. Finding the word that you named is
   only tested.
-- Only `next`, `deputy`, `rescue` and `restore` change the reign, and asking for N seasons passes
-  just N, unless the reign ends first. Reading your line as an order is only tested.
+- Only `next`, `deputy`, `rescue`, `restore` and `fix` change the reign, and asking for N seasons
+  passes just N, unless the reign ends first. Reading your line as an order is only tested.
 - Restoring a sacred error causes a revolt that costs 40 loyalty. No season and no other use of the
   brush causes one, and no other use of the brush touches the stores.
 - Nothing that you do changes which disasters come or when, or the copier's luck. If two Keepers of

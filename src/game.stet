@@ -77,9 +77,9 @@ fn Game.mend(edit self, mending: Mending) -> Text {
   claim @reign == old @reign or @reign.dabs < old @reign.dabs
   claim mending.is_insisting or @reign.stores == old @reign.stores
 
-  remedy = mending.remedy
   place = @reign.memo.find(mending.name)
     else return paragraph("The clerks can't tell which word you mean. Name it as it is now read.")
+  remedy = mending.request.remedy_for(@reign.memo.word(place))
   needs_warning = @reign.would_cause_revolt(remedy, place) and not mending.is_insisting
   if needs_warning and @reign.refusal(remedy, place) is none {
     return screen.revolt_warning(@reign, place)

@@ -306,6 +306,7 @@ type Move =
   | rescue(WordNumber)
   | restore(WordNumber)
   | insist(WordNumber)
+  | fix(WordNumber)
   | mumble(Text)
 
 fn line_for(game: Game, move: Move) -> Text {
@@ -316,6 +317,7 @@ fn line_for(game: Game, move: Move) -> Text {
     :rescue(index) => "rescue {page.spelling(memo.places[index])}"
     :restore(index) => "restore {page.spelling(memo.places[index])}"
     :insist(index) => "restore {page.spelling(memo.places[index])} anyway"
+    :fix(index) => "fix {page.spelling(memo.places[index])} anyway"
     :mumble(text) => text
   }
 }
@@ -543,4 +545,48 @@ test "'fix' is just 'restore' on an error, and just 'rescue' on a Founder's word
   }
 
   expect bottles.size == 7
+}
+
+test "'fix' rescues a Founder's word, restores a clean error, and is listed after 'restore'" {
+  var game = Game(1)
+  _ = game.answer("next 5")
+  expect game.answer("fix staff") == "'staff' is not damaged.\n"
+  expect game.answer("fix doors").starts_with("You touch up 'doors'")
+  expect game.answer("fix cows").starts_with("You paint out 'cows': \"Count the coins twice.\"")
+  expect game.answer("fix DAM anyway").lines() == [
+    "You touch up 'dam': \"Mend the dam in spring.\"",
+    "This season: food +5, money -9, loyalty +2. Fluid left: 2 dabs.",
+  ]
+  expect game.answer("fix") == "Name one word, as in 'rescue staff' or 'restore stag'.\n"
+  expect game.answer("help").contains(
+    "of an error (2)\n  fix WORD             restore an error, or rescue the Founder's word\n"
+  )
+}
+
+test "with one dab, 'fix' refuses a damaged error, and doesn't fall back on a rescue" {
+  var game = Game(2)
+  for order in ["next 5", "restore beast", "next 2", "rescue bake", "rescue guests", "rescue dam"] {
+    _ = game.answer(order)
+  }
+
+  expect game.answer("fix woods")
+    == "That takes 2 dabs, and you have 1. More is issued each spring.\n"
+  expect game.answer("fix count").lines() == [
+    "You touch up 'count': \"Count the coins twice.\"",
+    "This season: food -3, money +4, loyalty +5. Fluid left: 0 dabs.",
+  ]
+}
+
+test "'fix' warns of a revolt in the words of 'restore', and 'anyway' confirms it" {
+  var game = Game(1)
+  _ = game.answer("next 17")
+  expect game.answer("fix cows").lines() == [
+    "'cows' is sacred. To restore it means revolt: loyalty -40. If you are sure,",
+    "type 'restore cows anyway'.",
+  ]
+  expect game.answer("fix cows anyway").lines() == [
+    "You paint out 'COWS': \"Count the coins twice.\" REVOLT! Desks are piled across",
+    "the stairs, and your effigy is laminated. Loyalty -40.",
+    "This season: food -3, money -2, loyalty -3. Fluid left: 4 dabs.",
+  ]
 }

@@ -15,6 +15,7 @@ pub const help = """
     Enter, or next N     obey this copy and make the next, once or N times
     rescue WORD, or r    clean a damaged word, and keep its meaning (1 dab)
     restore WORD         put the Founder's word back in place of an error (2)
+    fix WORD             restore an error, or rescue the Founder's word
     why N                trace what sentence N does to its two words
     omens                trace what the coming disasters will cost
     creeds               see which way of life your errors are founding

@@ -1,11 +1,23 @@
 // The lines that the Keeper can type.
 import ./reign { Remedy }
 import ./vocabulary { Department }
+import ./word { Word }
 
 pub type Seasons = Int where it >= 1
 
+// What the Keeper asks for. Which remedy 'fix' takes isn't known until its word is found.
+pub type Request = rescue | restore | fix
+
+pub fn Request.remedy_for(self, word: Word) -> Remedy {
+  match self {
+    :rescue => :rescue
+    :restore => :restore
+    :fix => if word.is_error() { :restore } else { :rescue }
+  }
+}
+
 // `is_insisting` is true if the Keeper means to go ahead even though there will be a revolt.
-pub data Mending { remedy: Remedy, name: Text, is_insisting: Bool = false }
+pub data Mending { request: Request, name: Text, is_insisting: Bool = false }
 
 pub type Order =
   | next(Seasons)
@@ -43,9 +55,11 @@ pub fn parse(line: Str) -> Order {
   match lowered.words().list() {
     [] | ["next" | "n"] => :next(1)
     ["next" | "n", count] => :next(seasons(count))
-    ["rescue" | "r" | "fix", name] => :mend(Mending { remedy: :rescue, name })
-    ["restore", name] => :mend(Mending { remedy: :restore, name })
-    ["restore", name, "anyway"] => :mend(Mending { remedy: :restore, name, is_insisting: true })
+    ["rescue" | "r", name] => :mend(Mending { request: :rescue, name })
+    ["restore", name] => :mend(Mending { request: :restore, name })
+    ["restore", name, "anyway"] => :mend(Mending { request: :restore, name, is_insisting: true })
+    ["fix", name] => :mend(Mending { request: :fix, name })
+    ["fix", name, "anyway"] => :mend(Mending { request: :fix, name, is_insisting: true })
     ["rescue" | "r" | "fix" | "restore", ..] => fail Mistake.no_word
     ["why" | "w"] => fail Mistake.bad_sentence
     ["why" | "w", number] => :why(sentence(number))
@@ -68,10 +82,12 @@ test parse {
   "why 12"      => :why(:posterity)
 }
 
-expect parse("Rescue STAFF") == :mend(Mending { remedy: :rescue, name: "staff" })
+expect parse("Rescue STAFF") == :mend(Mending { request: :rescue, name: "staff" })
 expect parse("restore") fails :no_word
 expect parse("next 0") fails :bad_seasons
 expect parse("why 13") fails :bad_sentence
 expect parse("why -9223372036854775808") fails :bad_sentence
 expect parse("dance") fails :unknown_order
 expect parse("restore stag later") fails :no_word
+expect parse("fix") fails :no_word
+expect parse("fix stag later") fails :no_word
