@@ -1,20 +1,15 @@
 # Notes
 
-## Open questions about the spec
-- **Does the Keeper's own correction count as a word "changing meaning"?** We say no. Copying never
-  changes a word that looked clean, but the Keeper may restore a clean error to its founding word.
-- **Is cleaning a sacred word "fixing" it?** We say no. Only putting the founding word back causes
-  revolt. Cleaning the smudges off a sacred error preserves it, and offends nobody.
-- **Survived by whom?** We take "every seed can be survived" to mean from the first season, by a
-  Keeper who knows only what the screen shows. A reign can still be played into a hopeless state.
-
 ## Rules that must always hold
-1. A word never changes meaning unless I have seen it damaged first.
+1. A word never changes meaning unless I have seen it damaged first. My own restoration of a word
+   doesn't count as a change of meaning.
 2. Every reading does something, and changing either of its words changes what it does.
 3. My food, money and loyalty move by just what the page and the forecast said, up to their limit.
-4. Whatever seed I am given, there is a way to reach the hundredth copy.
+4. Whatever seed I am given, there is a way to reach the hundredth copy from the first season,
+   knowing only what the screen shows. A reign can still be played into a hopeless state.
 5. I never spend fluid that I don't have, and an order that is refused costs me nothing.
 6. An error left long enough becomes sacred. Restoring it causes revolt, and nothing else does.
+   Cleaning a sacred word offends nobody.
 7. The same seed and the same orders give the same reign. The seed fixes the disasters and the
    copier's luck, whatever I do.
 8. If I do nothing and the Office lasts, every warning and omen comes true, at the figure it gave.
@@ -22,6 +17,8 @@
 10. My deputy knows only what the screen can show.
 11. When `fix` is carried out, the word is the Founder's and is clean. When it is refused, it costs
     nothing.
+12. If I do nothing and the Office lasts, the ruling creed changes just when the portents said, and
+    to whom they said.
 
 ## Other rules that a player will notice
 The game's `help` gives the prices and limits. These are the rest.
@@ -39,6 +36,13 @@ The game's `help` gives the prices and limits. These are the rest.
   `anyway` makes no difference.
 - The creed with the most sacred words rules if it has three, and a tie goes to the older words,
   by the sum of their ages, and then to the creed that `creeds` lists first.
+- The season's screen has a portent for each of the next three copies whose ruler will differ from
+  that of the copy before, soonest first. Having no ruler counts, and nothing is foretold beyond
+  copy 100. Portents come after the omens and before "Soon to be sacred".
+- A portent also names, in page order, any words that are sacred to the outgoing ruler in the copy
+  before, and that turn in the copy itself.
+- Portents follow the page as it now is, so `memo` shows new ones after a use of the brush. The
+  brush's own reply has none, and nor do the pages that `next N` and `deputy N` skip.
 - Every year but the first has one disaster, foreseen three copies ahead. Each of the six kinds
   comes four times, and grows with the years. The page can ward one off, but never profit by it.
 - `next N` and `deputy N` don't stop for warnings. They print the new smudges of each page that they
