@@ -590,3 +590,68 @@ test "'fix' warns of a revolt in the words of 'restore', and 'anyway' confirms i
     "This season: food -3, money -2, loyalty -3. Fluid left: 4 dabs.",
   ]
 }
+
+// The lines of the last season shown, from its first omen or portent to the foot of the page.
+fn prospects(shown: Str) -> List<Text> {
+  lines = shown.lines().map(line => "{line}")
+  gap = lines.find_last_where(line => line.is_empty()) else panic("no gap")
+  copy lines[gap + 1..]
+}
+
+test "portents stand between the omens and the sacred words, and count down until they come true" {
+  var game = Game(9)
+  expect prospects(game.answer("next 20")) == [
+    "Omen: the schism (in 3). If you do nothing, it costs 20 loyalty.",
+    "Portent: the Host will rule (in 2).",
+    "Portent: no creed will rule (in 3). The Host loses drill.",
+    "Soon to be sacred: stake (in 2), loot (in 2).",
+    "Correction fluid: 6 dabs.",
+  ]
+  expect prospects(game.answer(""))[1..3] == [
+    "Portent: the Host will rule (next).",
+    "Portent: no creed will rule (in 2). The Host loses drill.",
+  ]
+
+  shown = game.answer("")
+  expect shown.contains("The Host now rules the Office")
+  expect prospects(shown)[2..]
+    == ["Portent: no creed will rule (next). The Host loses drill.", "Correction fluid: 6 dabs."]
+
+  later = game.answer("")
+  expect later.contains("No creed now rules the Office.") and not later.contains("Portent")
+}
+
+test "a portent tells of the creed that falls with a word, and is gone once the word is rescued" {
+  var game = Game(59)
+  expect game.answer("next 19").lines().filter(line => line.starts_with("Portent"))
+    == ["Portent: no creed will rule (next). The Market loses donors."]
+  for order in ["rescue donors", "memo", ""] { expect not game.answer(order).contains("Portent") }
+  expect ruling_creed(game.reign.memo) == :trade
+}
+
+test "a portent names each word that the outgoing ruler loses, and skipped pages have none" {
+  var game = Game(18)
+  expect game.answer("next 36").lines().filter(line => line.starts_with("Portent"))
+    == ["Portent: the Faith will rule (next). The Revel loses mock and dolls."]
+}
+
+test "a long portent wraps" {
+  var game = Game(348)
+  expect game.answer("deputy 63").contains(
+    "\nPortent: the College will rule (next). The Market loses donors, bleed and\npile.\n"
+  )
+}
+
+test "a change of ruler in the hundredth copy is foretold" {
+  var game = Game(21)
+  expect game.answer("deputy 96")
+    .lines()
+    .has("Portent: no creed will rule (in 3). The Host loses rile.")
+  expect game.answer("deputy 3").contains("No creed now rules the Office.")
+}
+
+test "a change of ruler that would come after the hundredth copy isn't foretold" {
+  var game = Game(1)
+  expect not game.answer("deputy 97").contains("Portent")
+  expect ruling_creed(game.reign.memo.ripened(3)) != ruling_creed(game.reign.memo.ripened(2))
+}

@@ -23,8 +23,8 @@ pub const bottle_size = 6
 // The loyalty that it costs to restore a sacred word.
 pub const revolt_cost = 40
 
-// How many copies ahead a disaster can be seen. Any further, and a word that is still clean
-// could turn in time to change its cost, so the omen would lie.
+// How many copies ahead a disaster or a change of ruler can be seen. Any further, and a word that
+// is still clean could turn in time to make the omen or the portent a lie.
 const foresight = damaged_copies
 
 // Seasons are counted by the copy that is in force.
@@ -39,6 +39,9 @@ pub fn year_of(copy_number: CopyNumber) -> Int { (copy_number - 1) / 4 + 1 }
 pub type Outcome = reigning | survived | fell(Store)
 
 pub data Change { place: Place, was: Text, reading: Reading }
+
+// A change of ruler that is to come. `lost` is the outgoing ruler's sacred words that turn with it.
+pub data Portent { incoming: Creed?, outgoing: Creed?, lost: List<Place> }
 
 pub type Event =
   | misread(Change)
@@ -104,6 +107,18 @@ pub fn Reign.omens(self) -> List<Disaster> {
   [year, year + 1]
     .filter_map(each_year => disaster_of_year(@fate, each_year))
     .filter(omen => @copy_number <= omen.copy_number <= horizon)
+}
+
+// The change of ruler that can be seen this many copies ahead, if the Keeper does nothing.
+pub fn Reign.portent(self, copies: Int) -> Portent? {
+  if not 1 <= copies <= min(foresight, last_copy - @copy_number) { return none }
+  (eve, later) = (@memo.ripened(copies - 1), @memo.ripened(copies))
+  (outgoing, incoming) = (ruling_creed(eve), ruling_creed(later))
+  if incoming == outgoing { return none }
+
+  held = outgoing?.sacred_words(eve) else []
+  lost = held.filter(place => later.word(place).sense != eve.word(place).sense)
+  Portent { incoming, outgoing, lost }
 }
 
 pub fn Reign.disaster_now(self) -> Disaster? {

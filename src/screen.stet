@@ -3,7 +3,7 @@ import ./creed { Creed, creed_at, ruling_creed, words_to_rule }
 import ./deputy { Advice }
 import ./disaster { hazard_of }
 import ./memo { Memo, Part, Place, places }
-import ./prose { paragraph }
+import ./prose { listed, paragraph }
 import ./reign { Event, Refusal, Reign, Remedy, last_copy, revolt_cost, season_of, upkeep, year_of }
 import ./scenes { scene }
 import ./stores { Store, Stores, signed }
@@ -45,7 +45,7 @@ pub fn season(reign: Reign) -> Text {
 
   out += change_row("This season", reign.forecast())
   out += row("In store", store => "{reign.stores.amount(store)}")
-  out += wearing(reign) + "\n" + looming(reign) + nearly_sacred(reign)
+  out += wearing(reign) + "\n" + looming(reign) + portents(reign) + nearly_sacred(reign)
   out + "Correction fluid: {dabs(reign.dabs)}.\n"
 }
 
@@ -65,6 +65,23 @@ fn looming(reign: Reign) -> Text {
     if copies == 0 { continue }
     cost = "{omen.cost(reign.memo.ripened(copies))} {omen.hazard.store.name}"
     out += "Omen: {omen.hazard.title} ({how_soon(copies)}). If you do nothing, it costs {cost}.\n"
+  }
+
+  out
+}
+
+// A warning's figures leave out the creeds, so a change of ruler is foretold by itself.
+fn portents(reign: Reign) -> Text {
+  var out = ""
+  for copies in 1..=damaged_copies {
+    portent = reign.portent(copies) else continue
+    var text = "Portent: {portent.incoming?.title else "no creed"} will rule ({how_soon(copies)})."
+    if portent.outgoing is some(ruler) and not portent.lost.is_empty() {
+      names = portent.lost.map(place => "{reign.memo.spelling(place)}")
+      text += " {capitalized(ruler.title)} loses {listed(names)}."
+    }
+
+    out += paragraph(text)
   }
 
   out

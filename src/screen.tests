@@ -2,6 +2,7 @@
 import ./disaster { Disaster, Hazard }
 import ./pages { with_errors }
 import ./playing { figures, left_alone, positions }
+import ./prose { listed }
 import ./vocabulary { Sense }
 import ./word { Damage, Word }
 
@@ -207,6 +208,49 @@ test "an omen names each disaster of the next three copies, at the price that it
 
   // These reigns have the omens that are easiest to get wrong, and those that matter most.
   expect repriced > 0 and omens_at_the_end > 0 and fatal > 0
+}
+
+// Each portent on the screen, with its lines joined.
+fn portents_in(shown: Str) -> List<Text> {
+  (above, _) = shown.cut_text("\nCorrection fluid")
+  (prose, _) = above.cut_text("\nSoon to be sacred")
+  prose.split_text("\nPortent: ").list()[1..].map(portent => portent.replace("\n", " "))
+}
+
+test "the portents are just the changes of ruler that come, and name the sacred words that turn" {
+  set_time_limit(120s)
+  var counts = Set<Int>(), losses = Set<Int>()
+  for reign in positions(reigns: 12) {
+    future = [0, 1, 2, 3].map(copies => left_alone(reign, copies))
+    if future[3].outcome is :fell(_) { continue }
+
+    var expected = List<Text>()
+    for (copies, when) in distances {
+      (eve, later) = (future[copies - 1].memo, future[copies].memo)
+      if ruling_creed(later) == ruling_creed(eve) { continue }
+
+      var portent = "{ruling_creed(later)?.title else "no creed"} will rule ({when})."
+      if ruling_creed(eve) is some(outgoing) {
+        lost = places
+          .filter(place => eve.word(place).is_sacred() and creed_at(eve, place) == outgoing)
+          .filter(place => later.spelling(place) != eve.spelling(place))
+          .map(place => "{eve.spelling(place)}")
+        if not lost.is_empty() {
+          portent += " {capitalized(outgoing.title)} loses {listed(lost)}."
+        }
+
+        losses.add(lost.size)
+      }
+
+      expected.push(portent)
+    }
+
+    expect portents_in(season(reign)) == expected
+    counts.add(expected.size)
+  }
+
+  // Rulers have changed twice in three copies, been outgrown, and lost two words at once.
+  expect counts.has(2) and losses.has(0) and losses.has(2)
 }
 
 // The rows that `omens` lists for the disaster of this copy, ending with their total.
