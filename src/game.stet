@@ -77,6 +77,24 @@ fn Game.mend(edit self, mending: Mending) -> Text {
   claim @reign == old @reign or @reign.dabs < old @reign.dabs
   claim mending.is_insisting or @reign.stores == old @reign.stores
 
+  // A 'fix' is carried out just when the word needs it, the Keeper can pay, and any revolt was
+  // confirmed. It then leaves the Founder's word, clean.
+  claim if mending.request is :fix and (old @reign).memo.find(mending.name) is some(named) {
+    (was, now) = ((old @reign).memo.word(named), @reign.memo.word(named))
+    price = if was.sense == 0 { 1 } else { 2 }
+    is_wanted = if was.sense == 0 {
+      was.damage is not none
+    } else {
+      was.age < 12 or mending.is_insisting
+    }
+
+    if is_wanted and old @reign.dabs >= price {
+      now.sense == 0 and now.damage is none and @reign.dabs == old @reign.dabs - price
+    } else {
+      @reign == old @reign
+    }
+  }
+
   place = @reign.memo.find(mending.name)
     else return paragraph("The clerks can't tell which word you mean. Name it as it is now read.")
   remedy = mending.request.remedy_for(@reign.memo.word(place))
