@@ -1,6 +1,6 @@
 // Each error leans toward a way of life. Once enough sacred words lean one way, it rules the
 // Office.
-import ./memo { Memo, Place, places }
+import ./memo { Memo, Place, places, reads_alike }
 import ./stores { Stores }
 import ./vocabulary { Noun, Verb }
 
@@ -50,24 +50,98 @@ pub fn creed_at(memo: Memo, place: Place) -> Creed? {
 }
 
 pub fn Creed.sacred_words(self, memo: Memo) -> List<Place> {
+  claim result == places.filter(place => is_sacred_to(self, memo, place))
+
   places.filter(place => memo.word(place).is_sacred() and creed_at(memo, place) == self)
+}
+
+spec fn is_sacred_to(creed: Creed, memo: Memo, place: Place) -> Bool {
+  memo.word(place).is_sacred() and creed_at(memo, place) == creed
+}
+
+spec fn following(creed: Creed, memo: Memo) -> Int { creed.sacred_words(memo).size }
+
+spec fn seniority(creed: Creed, memo: Memo) -> Int {
+  creed.sacred_words(memo).sum(place => memo.word(place).age)
+}
+
+spec fn is_stronger(creed: Creed, rival: Creed, memo: Memo) -> Bool {
+  following(creed, memo) > following(rival, memo)
+    or (following(creed, memo) == following(rival, memo)
+      and seniority(creed, memo) > seniority(rival, memo))
+}
+
+// Of two creeds that are as strong, the one that is listed first ranks higher.
+spec fn outranks(creed: Creed, rival: Creed, memo: Memo) -> Bool {
+  is_stronger(creed, rival, memo)
+    or (not is_stronger(rival, creed, memo) and Int(creed) <= Int(rival))
 }
 
 // The creeds that have any sacred words, strongest first. A tie goes to the one with older words.
 pub fn ranked_creeds(memo: Memo) -> List<Creed> {
+  claim every creed: Creed { result.has(creed) == (following(creed, memo) > 0) }
+  claim every rival in result { outranks(result[0], rival, memo) }
+
   var creeds = Creed.all.filter(creed => not creed.sacred_words(memo).is_empty())
+  spec listed = creeds
   creeds.sort_by(creed => {
     words = creed.sacred_words(memo)
     (-words.size, -words.sum(place => memo.word(place).age))
   })
 
+  prove every at in 1..creeds.size { not is_stronger(creeds[at], creeds[0], memo) }
+  prove every j in 0..listed.size {
+    every i in 0..j { Int(listed[i]) < Int(listed[j]) }
+  }
+
+  prove keeps_ties(creeds, listed, (a, b) => is_stronger(a, b, memo))
+  prove every at in 1..creeds.size { outranks(creeds[0], creeds[at], memo) } by {
+    tied_items_kept_order(creeds, listed, 0, at, (a, b) => is_stronger(a, b, memo))
+  }
+
   creeds
 }
 
 pub fn ruling_creed(memo: Memo) -> Creed? {
+  claim if result is some(ruler) {
+    following(ruler, memo) >= 3 and every rival: Creed { outranks(ruler, rival, memo) }
+  } else {
+    every creed: Creed { following(creed, memo) < 3 }
+  }
+
   ranks = ranked_creeds(memo)
   strongest = try ranks.first()
   if strongest.sacred_words(memo).size >= words_to_rule { strongest } else { none }
+}
+
+// Which creed rules depends on how the words are read and how old they are, and not on smudges.
+pub proof fn smudges_unseat_nobody(one: Memo, other: Memo) {
+  require every index in 0..24 { reads_alike(one.words[index], other.words[index]) }
+  claim ruling_creed(one) == ruling_creed(other)
+
+  prove every creed: Creed {
+    following(creed, one) == following(creed, other)
+      and seniority(creed, one) == seniority(creed, other)
+  } by {
+    holds_the_same(creed, one, other)
+  }
+}
+
+proof fn holds_the_same(creed: Creed, one: Memo, other: Memo) {
+  require every index in 0..24 { reads_alike(one.words[index], other.words[index]) }
+  claim following(creed, one) == following(creed, other)
+  claim seniority(creed, one) == seniority(creed, other)
+
+  prove every place: Place { reads_alike(one.word(place), other.word(place)) }
+  prove every place: Place { creed_at(one, place) == creed_at(other, place) }
+
+  filter_same(
+    places,
+    place => is_sacred_to(creed, one, place),
+    place => is_sacred_to(creed, other, place),
+  )
+  prove creed.sacred_words(one) == creed.sacred_words(other)
+  sum_same(creed.sacred_words(one), place => one.word(place).age, place => other.word(place).age)
 }
 
 pub fn Creed.blessing(self) -> Text {

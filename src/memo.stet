@@ -163,7 +163,7 @@ pub proof fn ripening_comes_true(page: Memo, luck: [[Roll; 24]; 3], copies: Size
   }
 }
 
-spec fn reads_alike(one: Word, other: Word) -> Bool {
+pub spec fn reads_alike(one: Word, other: Word) -> Bool {
   one.sense == other.sense and one.age == other.age
 }
 

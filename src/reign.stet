@@ -1,5 +1,5 @@
 // The rules of a reign: each season the Office obeys the page, and then the page is copied.
-import ./creed { Creed, ruling_creed }
+import ./creed { Creed, ruling_creed, smudges_unseat_nobody }
 import ./disaster { Disaster, disaster_of_year }
 import ./memo { Memo, Place, changed_fairly, copier_luck, places, ran_its_course, wore_gradually }
 import ./stores { Store, Stores }
@@ -111,6 +111,8 @@ pub fn Reign.omens(self) -> List<Disaster> {
 
 // The change of ruler that can be seen this many copies ahead, if the Keeper does nothing.
 pub fn Reign.portent(self, copies: Int) -> Portent? {
+  claim result is none or (1 <= copies <= 3 and @copy_number + copies <= 100)
+
   if not 1 <= copies <= min(foresight, last_copy - @copy_number) { return none }
   (eve, later) = (@memo.ripened(copies - 1), @memo.ripened(copies))
   (outgoing, incoming) = (ruling_creed(eve), ruling_creed(later))
@@ -307,4 +309,27 @@ pub fn smudges_are_fated(edit one: Reign, edit other: Reign, index: Int) -> Bool
   _ = one.pass_season()
   _ = other.pass_season()
   one.is_over() or other.is_over() or one.memo.words[index] == other.memo.words[index]
+}
+
+// If the Keeper does nothing and the Office lasts, one of the next three copies has a new ruler
+// just when a portent said so, and it is the one that was foretold. This too is only here to be
+// proved.
+pub fn portents_come_true(reign: Reign, copies: Int) -> Bool {
+  require not reign.is_over() and 1 <= copies <= 3
+  claim result
+
+  var eve = reign
+  if copies >= 2 { _ = eve.pass_season() }
+  if copies == 3 and not eve.is_over() { _ = eve.pass_season() }
+  if eve.is_over() { return true }
+
+  var later = copy eve
+  _ = later.pass_season()
+  if later.is_over() { return true }
+
+  proof smudges_unseat_nobody(reign.memo.ripened(copies - 1), eve.memo)
+  proof smudges_unseat_nobody(reign.memo.ripened(copies), later.memo)
+  (outgoing, incoming) = (ruling_creed(eve.memo), ruling_creed(later.memo))
+  portent = reign.portent(copies) else return incoming == outgoing
+  incoming != outgoing and portent.incoming == incoming and portent.outgoing == outgoing
 }
