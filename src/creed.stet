@@ -132,15 +132,11 @@ proof fn holds_the_same(creed: Creed, one: Memo, other: Memo) {
   claim following(creed, one) == following(creed, other)
   claim seniority(creed, one) == seniority(creed, other)
 
-  prove every place: Place { reads_alike(one.word(place), other.word(place)) }
-  prove every place: Place { creed_at(one, place) == creed_at(other, place) }
-
   filter_same(
     places,
     place => is_sacred_to(creed, one, place),
     place => is_sacred_to(creed, other, place),
   )
-  prove creed.sacred_words(one) == creed.sacred_words(other)
   sum_same(creed.sacred_words(one), place => one.word(place).age, place => other.word(place).age)
 }
 
