@@ -1,6 +1,6 @@
 // The page: twelve sentences, each with a verb and a noun that can wear.
 import random
-import ./stores { Stores }
+import ./stores { Store, Stores }
 import ./vocabulary { Department, Reading, Sense }
 import ./word { Word, blotted, can_be_misread, damaged_copies, ripens_to, Damage }
 
@@ -61,6 +61,11 @@ pub fn Memo.reading(self, department: Department) -> Reading {
 
 // What a season of obeying the whole page does.
 pub fn Memo.effect(self) -> Stores {
+  claim every store: Store {
+    result.amount(store)
+      == Department.all.sum(department => @reading(department).effect().amount(store))
+  }
+
   var total = Stores {}
   for department in Department.all { total = total.plus(@reading(department).effect()) }
   total
