@@ -22,6 +22,11 @@ word in place of an error. `fix WORD` does whichever of them leaves the Founder'
 traces a sentence's effect to its words, `hint` asks your deputy, and `help` has the rest. A reign
 is played in one sitting, and nothing is saved.
 
+A warning's figures cover its own sentence. If the ruling creed will change within three copies, a
+portent says so:
+
+    Portent: no creed will rule (next). The Market loses donors.
+
 ## How sure we are
 
 **Proved**
@@ -35,7 +40,12 @@ that return, so they don't rule out a crash.
   keeps its age. An error is sacred just when it is at least twelve copies old.
 - A season moves each store by exactly the forecast, up to the limit of 150. The forecast is the sum
   of the twelve readings, the upkeep, the ruling creed's bounty and the disaster, which never brings
-  a profit. What each of those comes to, and which creed rules, is only tested.
+  a profit. What each of those comes to is only tested.
+- The creed with the most sacred words rules if it has three, and otherwise none does. A tie goes to
+  the older words, and then to the creed listed first. Which creed a word belongs to is only tested.
+- If you do nothing and the Office lasts, each of the next three copies has a new ruler just when a
+  portent says so, and it is the one foretold. No portent reaches beyond copy 100. The words that a
+  portent names, and its text on the screen, are only tested.
 - The Office falls just when a store runs out. No copy is skipped, and a reign is survived only by
   obeying the hundredth with something left in every store.
 - You always hold from 0 to 6 dabs. A season adds 3, or 4 under the College, with the first copy of
@@ -43,6 +53,9 @@ that return, so they don't rule out a crash.
 - A rescue or a restoration succeeds just when the word needs it and you can pay, costs 1 dab or 2,
   and touches no other word. One that is refused changes nothing. Finding the word that you named is
   only tested.
+- A `fix` is carried out just when its word is an error or is damaged, you can pay, and you have
+  confirmed any revolt. It costs 2 dabs for an error and 1 otherwise, and leaves the Founder's word,
+  clean. One that is refused changes nothing.
 - Only `next`, `deputy`, `rescue`, `restore` and `fix` change the reign, and asking for N seasons
   passes just N, unless the reign ends first. Reading your line as an order is only tested.
 - Restoring a sacred error causes a revolt that costs 40 loyalty. No season and no other use of the
@@ -67,12 +80,14 @@ that return, so they don't rule out a crash.
 **Only tested**
 - Every reading has an effect and a scene, can be reached, and has a different effect if either word
   changes. `why` gives each word's share, and the shares add up. This is tested for all 192.
-- The ledger, the warnings, the omens and their causes, and the news say what really happens, figure
-  for figure. This is tested on up to twelve reigns, played to the hundredth copy and neglected
-  until they fall, and on pages that the brush has changed.
+- The ledger, the warnings, the omens and their causes, the portents and the news say what really
+  happens, figure for figure. This is tested on up to twelve reigns, played to the hundredth copy
+  and neglected until they fall, and on pages that the brush has changed.
 - A warning's figures are just what rescuing its words prevents, and an omen's causes add up to its
   total. Whatever orders you give, even ones that skip copies, a word's damage is printed before it
   turns, and the news names each change of ruler.
+- `fix` gives the same answer and the same game as `restore` on an error, and as `rescue` on a
+  Founder's word. This is tested for every word, throughout two reigns.
 - All that the deputy is told can be read off the screen, apart from the age of a Founder's word,
   which you could count.
 - How often words are smudged, and that the whole program repeats a reign from its seed and orders.
