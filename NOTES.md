@@ -1,5 +1,10 @@
 # Notes
 
+## Open questions
+- Should a vow also stop the deputy from *restoring* an error outside my creed that is wearing
+  toward it? That ends the change just as a rescue would, but the ticket forbids only the rescue,
+  and has the deputy choose among the other orders as before. So for now the deputy may.
+
 ## Rules that must always hold
 1. A word never changes meaning unless I have seen it damaged first. My own restoration of a word
    doesn't count as a change of meaning.
@@ -19,6 +24,10 @@
     nothing.
 12. If I do nothing and the Office lasts, the ruling creed changes just when the portents said, and
     to whom they said.
+13. My vow's count is exactly the seasons obeyed under my creed since I vowed. It is called kept
+    just when that is at least 70 and the Office endured, and never after "It is too late".
+14. A coax changes no other word, no store and none of the luck. If I then do nothing and the Office
+    lasts, the word turns three copies later, just as `paths` said.
 
 ## Other rules that a player will notice
 The game's `help` gives the prices and limits. These are the rest.
@@ -48,4 +57,25 @@ The game's `help` gives the prices and limits. These are the rest.
 - `next N` and `deputy N` don't stop for warnings. They print the new smudges of each page that they
   skip. The deputy will cause a revolt if it pays.
 - An age is ten seasons. A fall ends the age early, and sets the last copy beside the first.
+- A vow is free, and never touches the stores. It can be made once a reign, up to copy 31, and a
+  second one is refused as a second even after that. No seed is promised to let a vow be kept.
+- A vow counts each season obeyed under its creed, from the season in which it is made, even a fatal
+  one. They needn't be consecutive. A revolt that ends the reign obeys no season.
+- The vow's line stands just above "Correction fluid". "To spare" is the seasons left, including
+  this one, less those still needed. Below 0 it is too late, and from 70 it says "Now endure".
+  Either ending says whether the vow was kept or broken.
+- While a vow has seasons to spare, even 0, the deputy and `hint` never restore a word of its creed,
+  sacred or not, or rescue a word from outside it that is wearing toward it, even to save the
+  Office. They never vow or coax. My own brush isn't bound.
+- A coax gives a word the first stage of damage at once, toward any look-alike that the copier could
+  choose, even the Founder's word. The word keeps its age, and is then like any other smudged word,
+  so its turn is never a revolt. Rescuing it doesn't give the age's coax back.
+- A coax is refused for the first of these that applies: the word isn't found, is sacred, or is
+  damaged; the other isn't a look-alike; it is past copy 97; I have coaxed in this age; I have no
+  fluid.
+- `paths` lists each coax that would be allowed apart from the last two of those reasons, in page
+  order and then alphabetically by the look-alike. A row has the sentence and the figures of the
+  warning that would follow, so they are joint if the sentence's other word turns in the same copy.
+- After its opening sentence, an age of the chronicle records any vow, and then any coax, whichever
+  came first. An age with a coax never says that the brush lay dry, though one with a vow may.
 - The end of input is the same as `quit`. The exit code is 0 whether the Office stands or falls.
