@@ -121,7 +121,7 @@ fn history(events: [Event]) -> List<Text> {
       :hallowed(change) => holy.push(change.was.upper_ascii())
       :revolt(change) => defiled.push(change.was.upper_ascii())
       :rescued(_) | :restored(_) => corrections += 1
-      :misread(_) | :new_ruler(_) | :fluid_issued => {}
+      :misread(_) | :new_ruler(_) | :fluid_issued | :vowed(_) => {}
     }
   }
 

@@ -4,7 +4,7 @@
 import random
 import ./disaster { Disaster }
 import ./memo { Place, places }
-import ./reign { Event, Reign, Remedy, last_copy, ordinary_season, season_of, store_limit }
+import ./reign { Event, Reign, Remedy, ordinary_season, season_of, store_limit }
 import ./stores { Store }
 import ./word { damaged_copies }
 
@@ -22,7 +22,7 @@ const fear_of_falling = 1_000_000
 // How bad things will look if nothing more is done. A shortfall counts as its square, so the deputy
 // will trade a store that is plentiful for one that is scarce.
 fn worry(reign: Reign, omens: [Disaster]) -> Int {
-  seasons_left = last_copy - reign.copy_number + 1
+  seasons_left = reign.seasons_left()
   foreseen = min(seasons_left, damaged_copies + 1)
   var stores = reign.stores, fear = 0
   for ahead in 0..foreseen {

@@ -1,5 +1,6 @@
 // One sitting at the Keeper's desk: takes the lines that are typed, and returns what to print.
 import ./chronicle { Chronicle, seasons_per_age }
+import ./creed { Creed }
 import ./deputy
 import ./ending { epilogue }
 import ./manual
@@ -29,7 +30,7 @@ pub fn Game.answer(edit self, line: Str) -> Text uses nothing {
   claim @reign.fate == old @reign.fate
 
   // Looking, asking, quitting and mistyping cost nothing.
-  claim @reign == old @reign or orders.parse returned :next(_) | :delegate(_) | :mend(_)
+  claim @reign == old @reign or orders.parse returned :next(_) | :delegate(_) | :mend(_) | :vow(_)
 
   order = orders.parse(line) catch mistake { return paragraph(mistake.message) }
   match order {
@@ -37,6 +38,7 @@ pub fn Game.answer(edit self, line: Str) -> Text uses nothing {
     :delegate(seasons) => @pass_seasons(seasons, is_delegated: true)
     :hint => screen.hint(@reign, deputy.advice(@reign))
     :mend(mending) => @mend(mending)
+    :vow(creed) => @make_vow(creed)
     :why(department) => screen.explanation(@reign.memo, department)
     :show_memo => screen.season(@reign)
     :show_creeds => screen.creeds(@reign)
@@ -110,6 +112,11 @@ fn Game.mend(edit self, mending: Mending) -> Text {
   news = @announce(events)
   if not @reign.is_over() { return news + screen.outlook(@reign) }
   news + @close_age() + @view()
+}
+
+fn Game.make_vow(edit self, creed: Creed) -> Text {
+  event = @reign.make_vow(creed) catch refusal { return screen.vow_refusal(refusal) }
+  @announce([event])
 }
 
 fn Game.announce(edit self, events: [Event]) -> Text {

@@ -655,3 +655,78 @@ test "a change of ruler that would come after the hundredth copy isn't foretold"
   expect not game.answer("deputy 97").contains("Portent")
   expect ruling_creed(game.reign.memo.ripened(3)) != ruling_creed(game.reign.memo.ripened(2))
 }
+
+test "a vow is free, shows just above the fluid, and can be made only once" {
+  var game = Game(3)
+  expect game.opening().contains(
+    "for the rest.\nFor a harder reign, look at 'creeds' and then type 'vow CREED'.\n\n== COPY 1 "
+  )
+  expect game.answer("vow dragons")
+    == "Name a creed: wild, faith, revel, host, market or college.\n"
+  _ = game.answer("deputy 30")
+  unvowed = game.answer("memo")
+  expect game.answer("vow host") == "You vow that the Host will rule for 70 seasons.\n"
+  expect game.answer("vow faith") == "You are already vowed to the Host.\n"
+  expect game.answer("memo") == unvowed.replace(
+    "Correction fluid",
+    "Vow: the Host has ruled 0 of 70 seasons, with 0 to spare.\nCorrection fluid",
+  )
+  expect game.answer("deputy 1")
+    .contains("\nVow: the Host has ruled 0 of 70 seasons. It is too late.\nCorrection fluid")
+  expect game.answer("vow host") == "You are already vowed to the Host.\n"
+}
+
+test "a vow is refused after copy 31" {
+  var game = Game(2)
+  _ = game.answer("deputy 31")
+  before = game
+  expect game.answer("vow market") == "It is too late to keep a vow.\n"
+  expect game == before
+}
+
+// The title of the creed that the season's ledger says is ruling.
+fn ledger_ruler(shown: Str) -> Text? {
+  line =
+    try shown.lines().first_where(row => row.starts_with("     The ") and row.contains(" rules"))
+  "the {line.trim().trim_prefix("The ").cut(' ').0}"
+}
+
+type Delay = Int where 0 <= it <= 30
+
+test "the vow's line counts the seasons whose ledger its creed ruled" (seed: u64, delay: Delay) {
+  set_time_limit(120s)
+  var game = Game(seed)
+  if delay > 0 { _ = game.answer("deputy {delay}") }
+
+  // The creed that is going to rule is the one whose count can go wrong.
+  var scout = copy game
+  _ = scout.answer("deputy 20")
+  title = ruling_creed(scout.reign.memo)?.title else "the Wild"
+  _ = game.answer("vow {title}")
+
+  var ruled = 0
+  while not game.is_over() {
+    // The brush can unseat a creed, so the page that is obeyed is the one after the last hint.
+    loop {
+      order = hinted_order(edit game)
+      if order == "next" { break }
+      _ = game.answer(order)
+    }
+
+    shown = game.answer("memo")
+    spare = (101 - game.reign.copy_number) - (70 - ruled)
+    outlook: Text = if ruled >= 70 {
+      ". Now endure."
+    } else if spare < 0 {
+      ". It is too late."
+    } else {
+      ", with {spare} to spare."
+    }
+
+    expect shown.contains("\nVow: {title} has ruled {ruled} of 70 seasons{outlook}\nCorrection ")
+    if ledger_ruler(shown) == title { ruled += 1 }
+    _ = game.answer("")
+  }
+
+  expect game.reign.vow?.seasons == ruled
+}

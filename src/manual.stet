@@ -8,6 +8,7 @@ pub const welcome = """
 
   Press Enter to make the next copy. Type 'rescue WORD' to spend a dab of fluid
   on a damaged word, or let it ripen. Type 'help' for the rest.
+  For a harder reign, look at 'creeds' and then type 'vow CREED'.
   """
 
 pub const help = """
@@ -16,6 +17,7 @@ pub const help = """
     rescue WORD, or r    clean a damaged word, and keep its meaning (1 dab)
     restore WORD         put the Founder's word back in place of an error (2)
     fix WORD             restore an error, or rescue the Founder's word
+    vow CREED            swear that this creed will rule for 70 seasons
     why N                trace what sentence N does to its two words
     omens                trace what the coming disasters will cost
     creeds               see which way of life your errors are founding

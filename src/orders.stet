@@ -1,4 +1,5 @@
 // The lines that the Keeper can type.
+import ./creed { Creed }
 import ./reign { Remedy }
 import ./vocabulary { Department }
 import ./word { Word }
@@ -22,6 +23,7 @@ pub data Mending { request: Request, name: Text, is_insisting: Bool = false }
 pub type Order =
   | next(Seasons)
   | mend(Mending)
+  | vow(Creed)
   | delegate(Seasons)
   | hint
   | why(Department)
@@ -37,6 +39,7 @@ pub table Mistake | message: Str {
   bad_seasons     | "Give a number of seasons, as in 'next 4'."
   no_word         | "Name one word, as in 'rescue staff' or 'restore stag'."
   bad_sentence    | "Give a sentence's number, from 1 to 12, as in 'why 1'."
+  no_creed        | "Name a creed: wild, faith, revel, host, market or college."
 }
 
 fn seasons(text: Str) -> Seasons {
@@ -50,9 +53,16 @@ fn sentence(text: Str) -> Department {
   Department.all[number - 1]
 }
 
+// A creed goes by its title, with or without "the".
+fn creed_named(words: [Str]) -> Creed? {
+  ([name] | ["the", name]) = words else return none
+  Creed.all.first_where(creed => creed.title.lower_ascii() == "the {name}")
+}
+
 pub fn parse(line: Str) -> Order {
   lowered = line.lower_ascii()
-  match lowered.words().list() {
+  words = lowered.words().list()
+  match words {
     [] | ["next" | "n"] => :next(1)
     ["next" | "n", count] => :next(seasons(count))
     ["rescue" | "r", name] => :mend(Mending { request: :rescue, name })
@@ -61,6 +71,7 @@ pub fn parse(line: Str) -> Order {
     ["fix", name] => :mend(Mending { request: :fix, name })
     ["fix", name, "anyway"] => :mend(Mending { request: :fix, name, is_insisting: true })
     ["rescue" | "r" | "fix" | "restore", ..] => fail Mistake.no_word
+    ["vow", ..] => :vow(creed_named(words[1..]) else fail Mistake.no_creed)
     ["why" | "w"] => fail Mistake.bad_sentence
     ["why" | "w", number] => :why(sentence(number))
     ["memo" | "m"] => :show_memo
@@ -77,9 +88,15 @@ pub fn parse(line: Str) -> Order {
 }
 
 test parse {
-  ""            => :next(1)
-  "  NEXT   4 " => :next(4)
-  "why 12"      => :why(:posterity)
+  ""                => :next(1)
+  "  NEXT   4 "     => :next(4)
+  "why 12"          => :why(:posterity)
+  "vow the Wild"    => :vow(:wild)
+  "vow faith"       => :vow(:faith)
+  "vow revel"       => :vow(:revel)
+  "vow host"        => :vow(:war)
+  "vow market"      => :vow(:trade)
+  "VOW THE COLLEGE" => :vow(:lore)
 }
 
 expect parse("Rescue STAFF") == :mend(Mending { request: :rescue, name: "staff" })
@@ -91,3 +108,4 @@ expect parse("dance") fails :unknown_order
 expect parse("restore stag later") fails :no_word
 expect parse("fix") fails :no_word
 expect parse("fix stag later") fails :no_word
+expect parse(each("vow", "vow the", "vow dragons", "vow war", "vow wild faith")) fails :no_creed

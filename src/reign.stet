@@ -4,6 +4,7 @@ import ./disaster { Disaster, disaster_of_year }
 import ./memo { Memo, Place, changed_fairly, copier_luck, places, ran_its_course, wore_gradually }
 import ./stores { Store, Stores }
 import ./vocabulary { Department, Reading }
+import ./vow { Vow, seasons_vowed }
 import ./word { Word, damaged_copies }
 
 pub const last_copy = 100
@@ -52,6 +53,7 @@ pub type Event =
   | struck(Disaster, cost: Int)
   | new_ruler(Creed?)
   | fluid_issued
+  | vowed(Creed)
 
 // Rescuing a word cleans it, and keeps its meaning. Restoring it brings back the Founder's word.
 pub table Remedy | dabs: Int {
@@ -61,6 +63,8 @@ pub table Remedy | dabs: Int {
 
 pub type Refusal = not_damaged | not_an_error | too_little_fluid
 
+pub type VowRefusal = already_vowed(Creed) | too_late
+
 // All luck comes from `fate` and the copy's number, so nothing that the Keeper does can change it.
 pub type Reign {
   pub readonly fate: u64,
@@ -69,6 +73,7 @@ pub type Reign {
   pub readonly stores: Stores = starting_stores,
   pub readonly dabs: Int = dabs_per_year,
   pub readonly outcome: Outcome = :reigning,
+  pub readonly vow: Vow? = none,
 }
   claim 0 <= @dabs <= 6
 
@@ -85,6 +90,11 @@ pub fn Reign.new(fate: u64) -> Reign {
 }
 
 pub fn Reign.is_over(self) -> Bool { @outcome is not :reigning }
+
+// The seasons that are still to be obeyed, including this one.
+pub fn Reign.seasons_left(self) -> Int {
+  if @is_over() { 0 } else { last_copy - @copy_number + 1 }
+}
 
 // The reign as the screen shows it, for trying out the brush. Its fate is a blank, so its omens,
 // its forecast and its next copy say nothing about the real ones.
@@ -177,6 +187,7 @@ pub fn Reign.pass_season(edit self) -> List<Event> {
 
   var events = List<Event>()
   if @disaster_now() is some(due) { events.push(:struck(due, due.cost(@memo))) }
+  if edit @vow is some(vow) and ruling_creed(@memo) == vow.creed { vow.seasons += 1 }
   @stores = @stores.plus(@forecast()).at_most(store_limit)
   if @stores.exhausted() is some(store) {
     @outcome = :fell(store)
@@ -288,6 +299,15 @@ pub fn Reign.apply(edit self, remedy: Remedy, place: Place) -> List<Event> {
   }
 
   [stroke] + succession(before, @memo)
+}
+
+pub fn Reign.make_vow(edit self, creed: Creed) -> Event {
+  require not @is_over()
+
+  if @vow is some(made) { fail VowRefusal.already_vowed(made.creed) }
+  if @seasons_left() < seasons_vowed { fail VowRefusal.too_late }
+  @vow = Vow { creed }
+  :vowed(creed)
 }
 
 // Two Keepers who share a fate meet the same disasters, whatever each has done.

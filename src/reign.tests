@@ -154,3 +154,32 @@ test "a disaster is seen three copies ahead, and costs what the page then forete
     }
   }
 }
+
+// The Wild rules this page.
+fn wild_page() -> Memo { with_errors(Memo {}, ["stag", "ram", "cows"], age: 12) }
+
+test "a vow counts a season under its own creed, from the one in which it is made" {
+  (creed, seasons) = each((Creed.wild, 1), (Creed.faith, 0))
+  var reign = Reign { fate: 1, memo: wild_page() }
+  _ = reign.pass_season()
+  _ = reign.make_vow(creed)
+  _ = reign.pass_season()
+  expect reign.vow?.seasons == seasons
+}
+
+test "a fatal season counts toward a vow, and a fatal revolt doesn't" {
+  stores = Stores { food: 9, money: 1, loyalty: 9 }
+  var starved = Reign { fate: 1, memo: wild_page(), stores, vow: Vow { creed: :wild } }
+  var deposed = copy starved
+  _ = starved.pass_season()
+  expect starved.is_over() and starved.vow?.seasons == 1
+  _ = deposed.apply(:restore, payee)
+  expect deposed.is_over() and deposed.vow?.seasons == 0
+}
+
+test "a vow that has had its seasons goes on counting, and asks only that the Office endure" {
+  vow = Vow { creed: :wild, seasons: 71 }
+  var reign = Reign { fate: 1, copy_number: 90, memo: wild_page(), vow }
+  _ = reign.pass_season()
+  expect screen.season(reign).contains("\nVow: the Wild has ruled 72 of 70 seasons. Now endure.\n")
+}

@@ -4,10 +4,13 @@ import ./deputy { Advice }
 import ./disaster { hazard_of }
 import ./memo { Memo, Part, Place, places }
 import ./prose { listed, paragraph }
-import ./reign { Event, Refusal, Reign, Remedy, last_copy, revolt_cost, season_of, upkeep, year_of }
+import ./reign {
+  Event, Refusal, Reign, Remedy, VowRefusal, last_copy, revolt_cost, season_of, upkeep, year_of,
+}
 import ./scenes { scene }
 import ./stores { Store, Stores, signed }
 import ./vocabulary { Department, capitalized }
+import ./vow { seasons_vowed }
 import ./word { damaged_copies, sacred_age }
 
 const label_width = 54
@@ -46,7 +49,17 @@ pub fn season(reign: Reign) -> Text {
   out += change_row("This season", reign.forecast())
   out += row("In store", store => "{reign.stores.amount(store)}")
   out += wearing(reign) + "\n" + looming(reign) + portents(reign) + nearly_sacred(reign)
-  out + "Correction fluid: {dabs(reign.dabs)}.\n"
+  out + vow_progress(reign) + "Correction fluid: {dabs(reign.dabs)}.\n"
+}
+
+fn vow_progress(reign: Reign) -> Text {
+  vow = reign.vow else return ""
+  tally = "Vow: {vow.creed.title} has ruled {vow.seasons} of {seasons_vowed} seasons"
+  match vow.standing(reign.seasons_left()) {
+    :in_reach(to_spare) => "{tally}, with {to_spare} to spare.\n"
+    :too_late => "{tally}. It is too late.\n"
+    :fulfilled => "{tally}. Now endure.\n"
+  }
 }
 
 // Stands in for a page that is skipped, so that no word turns without having been seen damaged.
@@ -160,6 +173,13 @@ pub fn refusal(reign: Reign, remedy: Remedy, place: Place, reason: Refusal) -> T
   })
 }
 
+pub fn vow_refusal(reason: VowRefusal) -> Text {
+  match reason {
+    :already_vowed(creed) => "You are already vowed to {creed.title}.\n"
+    :too_late => "It is too late to keep a vow.\n"
+  }
+}
+
 // Lists the damaged words, most urgent first, with what each turn will change.
 fn wearing(reign: Reign) -> Text {
   var rows = ""
@@ -266,5 +286,6 @@ fn headline(event: Event) -> Text {
     :struck(due, cost) =>
       "{capitalized(due.hazard.title)} came, and cost {cost} {due.hazard.store.name}."
     :fluid_issued => "Stationery issues the year's correction fluid."
+    :vowed(creed) => "You vow that {creed.title} will rule for {seasons_vowed} seasons."
   }
 }
