@@ -52,6 +52,7 @@ pub fn Chronicle.close_age(edit self, reign: Reign) -> Text {
   name = namesake.map(place => age_name(reign.memo, place)) else "the Age of Little Note"
 
   var lines: List<Text> = [era.opening]
+  lines.append(designs(@events))
   candidates = if namesake is some(place) { [place] + errors } else { errors }
   lines.append(@quote(candidates.map(place => reign.memo.reading(place.department))))
   lines.append(history(@events))
@@ -108,6 +109,16 @@ fn Chronicle.quote(edit self, readings: [Reading]) -> List<Text> {
     if lines.size == leads.size or @quoted.has(reading) { continue }
     lines.push("{leads[lines.size]}, \"{reading.sentence()}\" {scene(reading)}")
     @quoted.push(reading)
+  }
+
+  lines
+}
+
+// What the Keeper set out to bring about in this age.
+fn designs(events: [Event]) -> List<Text> {
+  var lines = List<Text>()
+  for event in events {
+    if event is :vowed(creed) { lines.push("The Keeper vowed the Office to {creed.title}.") }
   }
 
   lines

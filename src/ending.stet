@@ -7,6 +7,7 @@ import ./reign { Reign, last_copy }
 import ./scenes { scene }
 import ./stores { Store }
 import ./vocabulary { Department }
+import ./vow { seasons_vowed }
 
 table polity(creed: Creed) -> Str {
   :wild  => "Wilderness"
@@ -90,6 +91,13 @@ fn side_by_side(reign: Reign) -> Text {
   out
 }
 
+// The paragraph on the vow, with the blank line before it, if a vow was made.
+fn reckoning(reign: Reign) -> Text {
+  vow = reign.vow else return ""
+  tally = "You vowed {seasons_vowed} seasons to {vow.creed.title}, and gave it {vow.seasons}."
+  "\n" + paragraph("{tally} The vow was {if reign.has_kept_vow() { "kept" } else { "broken" }}.")
+}
+
 pub fn epilogue(reign: Reign, ages: [Age]) -> Text {
   require reign.is_over()
 
@@ -107,7 +115,7 @@ pub fn epilogue(reign: Reign, ages: [Age]) -> Text {
   faithful = page.words.count(word => not word.is_error())
   verdict = "Of the Founder's {page.words.size} words of command, the last copy has {faithful}."
   [
-    fate,
+    fate + reckoning(reign),
     paragraph("It lived through {eras}."),
     side_by_side(reign),
     paragraph("{verdict} The clerks certify it a true copy."),

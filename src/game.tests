@@ -730,3 +730,19 @@ test "the vow's line counts the seasons whose ledger its creed ruled" (seed: u64
 
   expect game.reign.vow?.seasons == ruled
 }
+
+test "a vow is recorded in its own age alone, and is reckoned before the list of ages" {
+  var game = Game(3)
+  for order in ["deputy 30", "vow host"] { _ = game.answer(order) }
+  expect game.answer("deputy 100").contains(
+    "stir.\n\nYou vowed 70 seasons to the Host, and gave it 0. The vow was broken.\n\nIt lived "
+  )
+
+  [age] = game.chronicle.ages.filter(each_age => each_age.account.contains("vowed"))
+    else panic("not one age")
+  expect age.account.lines()[..3] == [
+    "  THE FOURTH AGE, CALLED THE AGE OF THE GREAT STAKING",
+    "  | And the copier was warm, and the people gathered about it. The Keeper",
+    "  | vowed the Office to the Host. It was written, \"Stake the dread at dawn.\"",
+  ]
+}

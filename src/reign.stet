@@ -4,7 +4,7 @@ import ./disaster { Disaster, disaster_of_year }
 import ./memo { Memo, Place, changed_fairly, copier_luck, places, ran_its_course, wore_gradually }
 import ./stores { Store, Stores }
 import ./vocabulary { Department, Reading }
-import ./vow { Vow, seasons_vowed }
+import ./vow { Standing, Vow, seasons_vowed }
 import ./word { Word, damaged_copies }
 
 pub const last_copy = 100
@@ -308,6 +308,12 @@ pub fn Reign.make_vow(edit self, creed: Creed) -> Event {
   if @seasons_left() < seasons_vowed { fail VowRefusal.too_late }
   @vow = Vow { creed }
   :vowed(creed)
+}
+
+pub fn Reign.vow_standing(self) -> Standing? { @vow?.standing(@seasons_left()) }
+
+pub fn Reign.has_kept_vow(self) -> Bool {
+  @outcome is :survived and @vow_standing() is some(:fulfilled)
 }
 
 // Two Keepers who share a fate meet the same disasters, whatever each has done.

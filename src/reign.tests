@@ -183,3 +183,19 @@ test "a vow that has had its seasons goes on counting, and asks only that the Of
   _ = reign.pass_season()
   expect screen.season(reign).contains("\nVow: the Wild has ruled 72 of 70 seasons. Now endure.\n")
 }
+
+test "a vow is kept if the hundredth season brings it to 70, unless that season is fatal" {
+  (seasons, money, verdict) = each((69, 99, "kept"), (68, 99, "broken"), (69, 1, "broken"))
+  var reign = Reign {
+    fate: 1,
+    copy_number: 100,
+    memo: wild_page(),
+    stores: Stores { food: 99, money, loyalty: 99 },
+    vow: Vow { creed: :wild, seasons },
+  }
+
+  _ = reign.pass_season()
+  expect epilogue(reign, []).contains(
+    ".\n\nYou vowed 70 seasons to the Wild, and gave it {seasons + 1}. The vow was {verdict}.\n\nIt "
+  )
+}
