@@ -1,7 +1,8 @@
-// The Keeper's deputy, who knows only what is on the screen: the page, the stores and the omens.
+// The Keeper's deputy, who knows only what is on the screen: the page, stores, omens and vow.
 //
 // The deputy also vouches for each new reign, by playing it through before the player sees it.
 import random
+import ./creed { creed_at }
 import ./disaster { Disaster }
 import ./memo { Place, places }
 import ./reign { Event, Reign, Remedy, ordinary_season, season_of, store_limit }
@@ -41,6 +42,19 @@ fn worry(reign: Reign, omens: [Disaster]) -> Int {
   fear + Store.all.sum(store => max(store_limit + 50 - later.amount(store), 0).pow(2))
 }
 
+// While a vow is in reach, the deputy won't take a word from its creed, or keep one from joining
+// it.
+fn is_against_vow(reign: Reign, remedy: Remedy, place: Place) -> Bool {
+  vow = reign.vow else return false
+  if reign.vow_standing() is not some(:in_reach(_)) { return false }
+
+  is_member = creed_at(reign.memo, place) == vow.creed
+  match remedy {
+    :restore => is_member
+    :rescue => not is_member and creed_at(reign.memo.ripened(damaged_copies), place) == vow.creed
+  }
+}
+
 // The best use of the brush just now, or none if the page is best left to ripen.
 pub fn advice(reign: Reign) -> Advice? {
   require not reign.is_over()
@@ -53,7 +67,7 @@ pub fn advice(reign: Reign) -> Advice? {
 pub proof fn advice_ignores_fate(one: Reign, other: Reign) {
   require not one.is_over() and not other.is_over()
   require one.copy_number == other.copy_number and one.memo == other.memo
-  require one.stores == other.stores and one.dabs == other.dabs
+  require one.stores == other.stores and one.dabs == other.dabs and one.vow == other.vow
   require one.omens() == other.omens()
   claim advice(one) == advice(other)
 }
@@ -70,6 +84,7 @@ fn best_order(reign: Reign, omens: [Disaster]) -> Advice? {
     for remedy in Remedy.all {
       can_wait = remedy is :rescue and reign.memo.word(place).ripe_sense() is none
       if can_wait and not has_spare_fluid { continue }
+      if is_against_vow(reign, remedy, place) { continue }
 
       var trial = reign
       _ = trial.apply(remedy, place) catch _ { continue }

@@ -746,3 +746,18 @@ test "a vow is recorded in its own age alone, and is reckoned before the list of
     "  | vowed the Office to the Host. It was written, \"Stake the dread at dawn.\"",
   ]
 }
+
+test "a vow binds the deputy and the hint, and not the Keeper's own brush" {
+  var game = Game(1)
+  _ = game.answer("next 4")
+  expect hinted_order(edit game) == "rescue coins"
+  _ = game.answer("vow wild")
+  expect hinted_order(edit game) == "next"
+  expect game.answer("deputy 1").starts_with("'coins' has turned: \"Count the cows twice.\"")
+  expect hinted_order(edit game) == "rescue load"
+  expect game.answer("restore cows").starts_with("You paint out 'cows'")
+
+  shown = game.answer("deputy 6")
+  expect words_after(shown, "You touch up '") == ["bread", "grain"]
+  expect words_after(shown, "You paint out '") == ["forts"]
+}

@@ -1,5 +1,8 @@
+import ./creed { creed_at }
+import ./deputy { Advice, advice }
 import ./ending { epilogue }
 import ./pages { with_errors }
+import ./playing { positions }
 import ./screen
 import ./word { Damage }
 
@@ -198,4 +201,47 @@ test "a vow is kept if the hundredth season brings it to 70, unless that season 
   expect epilogue(reign, []).contains(
     ".\n\nYou vowed 70 seasons to the Wild, and gave it {seasons + 1}. The vow was {verdict}.\n\nIt "
   )
+}
+
+// The creeds whose vow this order would go against.
+fn creeds_wronged(reign: Reign, given: Advice) -> List<Creed> {
+  own = creed_at(reign.memo, given.place)
+  if given.remedy is :restore { return Creed.all.filter(creed => own == creed) }
+
+  damage = reign.memo.word(given.place).damage else panic("a clean word was rescued")
+  heading = creed_at(reign.memo.with_word(given.place, Word { sense: damage.toward }), given.place)
+  Creed.all.filter(creed => own != creed and heading == creed)
+}
+
+test "a vow changes the deputy's advice just when it is in reach and the advice would wrong it" {
+  set_time_limit(120s)
+  var overruled = Set<Remedy>(), has_second_choice = false
+  for reign in positions(reigns: 2) {
+    usual = advice(reign)
+    for creed in Creed.all {
+      // These leave the vow with nothing to spare, just too late, and fulfilled.
+      barely = 70 - (101 - reign.copy_number)
+      for seasons in [max(barely, 0), barely - 1, 70].filter(count => count >= 0) {
+        given = advice(Reign { ..reign, vow: Vow { creed, seasons } })
+        is_bound = barely <= seasons < 70
+        if is_bound and usual is some(first) and creeds_wronged(reign, first).has(creed) {
+          expect given is none
+            or given is some(second) and not creeds_wronged(reign, second).has(creed)
+          overruled.add(first.remedy)
+          if given is not none { has_second_choice = true }
+        } else {
+          expect given == usual
+        }
+      }
+    }
+  }
+
+  expect overruled.size == 2 and has_second_choice
+}
+
+test "a vow binds the deputy even when only breaking it would save the Office" {
+  page = with_errors(Memo {}, ["stag", "cows"])
+  reign = Reign { fate: 1, memo: page, stores: Stores { food: 99, money: 5, loyalty: 99 } }
+  expect advice(reign)?.remedy == :restore
+  expect advice(Reign { ..reign, vow: Vow { creed: :wild } }) is none
 }
