@@ -8,8 +8,6 @@ import ./scenes { scene }
 import ./stores { Store, Stores }
 import ./vocabulary { Reading, capitalized }
 
-pub const seasons_per_age = 10
-
 table Era | opening: Str {
   first   | "In the beginning was the Memo, and the Memo was legible."
   second  | "Now those who had seen the original began to take early retirement."
@@ -114,24 +112,30 @@ fn Chronicle.quote(edit self, readings: [Reading]) -> List<Text> {
   lines
 }
 
-// What the Keeper set out to bring about in this age.
+// What the Keeper set out to bring about in this age: any vow, and then any coax.
 fn designs(events: [Event]) -> List<Text> {
   var lines = List<Text>()
   for event in events {
     if event is :vowed(creed) { lines.push("The Keeper vowed the Office to {creed.title}.") }
   }
 
+  for event in events {
+    if event is :coaxed(smudge) {
+      lines.push("The Keeper's thumb was seen upon '{smudge.was}'.")
+    }
+  }
+
   lines
 }
 
 fn history(events: [Event]) -> List<Text> {
-  var lines = List<Text>(), holy = List<Text>(), defiled = List<Text>(), corrections = 0
+  var lines = List<Text>(), holy = List<Text>(), defiled = List<Text>(), strokes = 0
   for event in events {
     match event {
       :struck(due, cost) => lines.push(calamity(due, cost))
       :hallowed(change) => holy.push(change.was.upper_ascii())
       :revolt(change) => defiled.push(change.was.upper_ascii())
-      :rescued(_) | :restored(_) => corrections += 1
+      :rescued(_) | :restored(_) | :coaxed(_) => strokes += 1
       :misread(_) | :new_ruler(_) | :fluid_issued | :vowed(_) => {}
     }
   }
@@ -141,7 +145,7 @@ fn history(events: [Event]) -> List<Text> {
     lines.push(
       "The Keeper laid the brush upon {listed(defiled)}, and there was war in the corridors."
     )
-  } else if corrections == 0 {
+  } else if strokes == 0 {
     lines.push("The Keeper's brush lay dry.")
   }
 

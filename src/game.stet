@@ -1,12 +1,12 @@
 // One sitting at the Keeper's desk: takes the lines that are typed, and returns what to print.
-import ./chronicle { Chronicle, seasons_per_age }
+import ./chronicle { Chronicle }
 import ./creed { Creed }
 import ./deputy
 import ./ending { epilogue }
 import ./manual
 import ./orders { Mending }
 import ./prose { paragraph }
-import ./reign { Event, Reign }
+import ./reign { Event, Reign, seasons_per_age }
 import ./screen
 
 pub type Game { seed: u64, reign: Reign, chronicle: Chronicle, has_quit: Bool = false }
@@ -30,7 +30,8 @@ pub fn Game.answer(edit self, line: Str) -> Text uses nothing {
   claim @reign.fate == old @reign.fate
 
   // Looking, asking, quitting and mistyping cost nothing.
-  claim @reign == old @reign or orders.parse returned :next(_) | :delegate(_) | :mend(_) | :vow(_)
+  claim @reign == old @reign
+    or orders.parse returned :next(_) | :delegate(_) | :mend(_) | :vow(_) | :coax(_, _)
 
   order = orders.parse(line) catch mistake { return paragraph(mistake.message) }
   match order {
@@ -39,6 +40,7 @@ pub fn Game.answer(edit self, line: Str) -> Text uses nothing {
     :hint => screen.hint(@reign, deputy.advice(@reign))
     :mend(mending) => @mend(mending)
     :vow(creed) => @make_vow(creed)
+    :coax(name, other) => @coax(name, other)
     :why(department) => screen.explanation(@reign.memo, department)
     :show_memo => screen.season(@reign)
     :show_creeds => screen.creeds(@reign)
@@ -97,8 +99,7 @@ fn Game.mend(edit self, mending: Mending) -> Text {
     }
   }
 
-  place = @reign.memo.find(mending.name)
-    else return paragraph("The clerks can't tell which word you mean. Name it as it is now read.")
+  place = @reign.memo.find(mending.name) else return screen.unknown_word
   remedy = mending.request.remedy_for(@reign.memo.word(place))
   needs_warning = @reign.would_cause_revolt(remedy, place) and not mending.is_insisting
   if needs_warning and @reign.refusal(remedy, place) is none {
@@ -117,6 +118,15 @@ fn Game.mend(edit self, mending: Mending) -> Text {
 fn Game.make_vow(edit self, creed: Creed) -> Text {
   event = @reign.make_vow(creed) catch refusal { return screen.vow_refusal(refusal) }
   @announce([event])
+}
+
+fn Game.coax(edit self, name: Str, other: Str) -> Text {
+  place = @reign.memo.find(name) else return screen.unknown_word
+  event = @reign.coax(place, place.sense_of(other)) catch refusal {
+    return screen.coax_refusal(@reign, place, refusal)
+  }
+
+  @announce([event]) + screen.outlook(@reign)
 }
 
 fn Game.announce(edit self, events: [Event]) -> Text {

@@ -6,7 +6,7 @@ import ./memo
 import ./playing { figures, positions }
 import ./prose { listed }
 import ./stores { Stores }
-import ./vocabulary { Department }
+import ./vocabulary { Department, Sense }
 import ./word { Word }
 
 // The rows between the season's heading and the blank line after it.
@@ -307,6 +307,8 @@ type Move =
   | restore(WordNumber)
   | insist(WordNumber)
   | fix(WordNumber)
+  | vow(Creed)
+  | coax(WordNumber, Sense)
   | mumble(Text)
 
 fn line_for(game: Game, move: Move) -> Text {
@@ -318,6 +320,9 @@ fn line_for(game: Game, move: Move) -> Text {
     :restore(index) => "restore {page.spelling(memo.places[index])}"
     :insist(index) => "restore {page.spelling(memo.places[index])} anyway"
     :fix(index) => "fix {page.spelling(memo.places[index])} anyway"
+    :vow(creed) => "vow {creed.title}"
+    :coax(index, toward) =>
+      "coax {page.spelling(memo.places[index])} to {memo.places[index].spelling(toward)}"
     :mumble(text) => text
   }
 }
@@ -760,4 +765,144 @@ test "a vow binds the deputy and the hint, and not the Keeper's own brush" {
   shown = game.answer("deputy 6")
   expect words_after(shown, "You touch up '") == ["bread", "grain"]
   expect words_after(shown, "You paint out '") == ["forts"]
+}
+
+test "a coaxed word warns and turns like any other, and the next coax comes with copy 11" {
+  var game = Game(7)
+  expect game.answer("coax staff to stag").lines() == [
+    "You smudge 'staff' toward 'stag': \"Pay the sta#f.\"",
+    "This season: food +5, money +3, loyalty +2. Fluid left: 2 dabs.",
+  ]
+  expect game.answer("memo")
+    .lines()
+    .has("  in 3  staff   -> Pay the stag.                            +2      -2      -2")
+  expect game.answer("next 3").starts_with("'staff' has turned: \"Pay the stag.\"")
+
+  // The vow is recorded first, though it was made second.
+  for order in ["vow the Wild", "next 6"] { _ = game.answer(order) }
+  expect game.answer("coax pay to pray") == "You have already coaxed a word in this age.\n"
+  account = game.answer("").replace("\n  |", "")
+  expect account.contains(
+    "legible. The Keeper vowed the Office to the Wild. The Keeper's thumb was seen upon 'staff'. It"
+  )
+  expect not account.contains("lay dry")
+
+  expect game.answer("Coax PAY to Pray")
+    .starts_with("You smudge 'pay' toward 'pray': \"P#y the stag.\"\n")
+  expect game.answer("next 3").contains("'pay' has turned: \"Pray to the stag.\"")
+}
+
+test "a coax is refused for the first reason that applies, and then costs nothing" {
+  (seed, orders, order, reason) = each(
+    (1, "memo", "coax staff stag", "Name two words, as in 'coax staff to stag'."),
+    (
+      1,
+      "memo",
+      "coax dragon to stag",
+      "The clerks can't tell which word you mean. Name it as it is now read.",
+    ),
+    (1, "memo", "coax staff to pray", "No clerk would take 'staff' for that. Type 'paths staff'."),
+    (1, "memo", "coax staff to staff", "No clerk would take 'staff' for that. Type 'paths staff'."),
+    (8, "next 17", "coax ram to dame", "No clerk would take 'ram' for that. Type 'paths ram'."),
+    (8, "next 17", "coax farms to forms", "'farms' is sacred, and you dare not smudge it."),
+    (1, "coax staff to stars", "coax sta#f to dragon", "'staff' is already damaged."),
+    (
+      1,
+      "coax staff to stars, r staff",
+      "coax staff to stag",
+      "You have already coaxed a word in this age.",
+    ),
+    (2, "deputy 97", "coax count to court", "'count' is already damaged."),
+    (
+      2,
+      "deputy 97",
+      "coax grain to dragon",
+      "No clerk would take 'grain' for that. Type 'paths grain'.",
+    ),
+    (
+      2,
+      "deputy 96, coax store to share, n",
+      "coax grain to rain",
+      "It is too late for a word to turn.",
+    ),
+    (
+      3,
+      "deputy 30",
+      "coax pay to slay",
+      "That takes 1 dab, and you have 0. More is issued each spring.",
+    ),
+  )
+  var game = Game(u64(seed))
+  for earlier in orders.split(',') { _ = game.answer(earlier) }
+  before = game
+  expect game.answer(order) == "{reason}\n"
+  expect game == before
+}
+
+test "a word that is coaxed in copy 97 turns in the hundredth" {
+  var game = Game(2)
+  for order in ["deputy 96", "coax store to share", "next 2"] { _ = game.answer(order) }
+  expect game.answer("").contains("'store' has turned: \"Share the grain for winter.\"")
+  expect game.answer("").contains("near. The Keeper's thumb was seen upon 'store'. It was written")
+}
+
+test "a coaxed error keeps its age, and causes no revolt if it is sacred by the time it turns" {
+  var game = Game(8)
+  _ = game.answer("next 17")
+  expect game.answer("coax herd to heed").starts_with("You smudge 'herd' toward 'heed'")
+  expect game.answer("").contains("Nobody now doubts 'HERD'.")
+  shown = game.answer("next 2")
+  expect shown.contains("'herd' has turned: \"Heed the bard at all times.\"")
+  expect not shown.contains("REVOLT") and game.reign.stores.loyalty == 47
+}
+
+// All that is printed in answer to these orders, which are separated by commas.
+fn transcript(seed: u64, script: Str) -> Text {
+  var game = Game(seed), shown = ""
+  for order in script.split(',') { shown += game.answer(order) }
+  shown
+}
+
+test "a vow of just 70 seasons is kept, with the help of four coaxes" {
+  script = """
+    vow wild, coax board to boar, next 6, restore hide, next 3, rescue count, next 1,
+    rescue boar, coax best to bees, next 4, restore weep, next 1, restore hide, next 1,
+    restore loot, next 1, rescue boar, rescue bees, rescue mend, next 3, rescue woods,
+    coax coins to cows, next 5, rescue train, next 4, rescue rock, next 1, coax carts to cats,
+    next 1, rescue woods, rescue mount, rescue train, next 2, rescue bees, next 1,
+    restore drill anyway, next 1, rescue dread, next 1, restore fire, next 2, rescue cows,
+    next 10, rescue boar, next 3, rescue file, restore donors, next 1, rescue boar, next 6,
+    rescue dread, rescue bill, next 1, rescue woods, next 3, rescue cats, next 1, restore mock,
+    next 1, rescue woods, next 2, rescue keep, next 1, rescue woods, next 1, rescue cats, next 1,
+    rescue lock, next 1, restore farms anyway, next 3, rescue hide, next 2, rescue cows, next 2,
+    rescue stag, next 1, restore bleed anyway, next 1, rescue pests, next 4, rescue boar,
+    rescue forms, next 2, rescue ram, next 1, rescue stag, next 1, rescue boar, rescue cats,
+    next 1, rescue ram, rescue vend, rescue lock, next 2, rescue cats, next 3, rescue mount,
+    next 6, restore train, next 1
+    """
+  shown = transcript(5, script)
+  expect shown.count("You smudge") == 4
+  expect shown.contains("\nVow: the Wild has ruled 69 of 70 seasons, with 0 to spare.\n")
+  expect shown.contains("\nYou vowed 70 seasons to the Wild, and gave it 70. The vow was kept.\n")
+}
+
+test "a vow of 71 seasons is broken if the Office then falls" {
+  script = """
+    vow wild, coax board to boar, next 4, rescue forms, next 2, rescue store, rescue grain,
+    next 3, restore rend, rescue forms, next 1, rescue best, rescue lock, next 4, rescue feed,
+    rescue lock, next 2, rescue mend, next 2, restore hide, next 1, rescue rain, next 1,
+    rescue feed, next 1, rescue forms, next 10, rescue wire, rescue steep, next 4, rescue stone,
+    rescue forms, next 1, rescue boar, rescue rend, next 3, rescue dam, next 1, rescue cows,
+    next 2, rescue wire, next 1, rescue lock, next 4, rescue bill, next 1, rescue bees, next 3,
+    rescue rend, next 3, restore flock, next 1, rescue stone, next 2, rescue stag, next 2,
+    rescue hunt, rescue dolls, next 3, rescue hunt, next 1, rescue forms, next 7, rescue hunt,
+    rescue lock, next 1, rescue file, next 2, rescue words, next 2, rescue feed, rescue stone,
+    restore drill, next 3, rescue cows, restore mock, next 2, rescue stag, next 1, rescue file,
+    next 2, rescue bees, next 1, rescue dread, next 1, rescue boar, next 1, rescue cows, next 1,
+    rescue bees, next 1, rescue rain, next 1, rescue woods, next 2, next 100
+    """
+  shown = transcript(0, script)
+  expect shown.contains("\nVow: the Wild has ruled 70 of 70 seasons. Now endure.\n")
+  expect shown.contains("THE OFFICE HAS FALLEN, for want of loyalty.")
+  expect shown.contains("\nYou vowed 70 seasons to the Wild, and gave it 71. The vow was broken.\n")
 }

@@ -18,6 +18,7 @@ pub const help = """
     restore WORD         put the Founder's word back in place of an error (2)
     fix WORD             restore an error, or rescue the Founder's word
     vow CREED            swear that this creed will rule for 70 seasons
+    coax WORD to OTHER   smudge a word toward a look-alike, once an age (1)
     why N                trace what sentence N does to its two words
     omens                trace what the coming disasters will cost
     creeds               see which way of life your errors are founding

@@ -21,6 +21,14 @@ pub fn Place.spelling(self, sense: Sense) -> Str {
   }
 }
 
+pub fn Place.sense_of(self, name: Str) -> Sense? {
+  for sense in 0..4 {
+    if @spelling(sense) == name { return sense }
+  }
+
+  none
+}
+
 // The words that this one can be misread as.
 pub fn Place.look_alikes(self, sense: Sense) -> List<Sense> {
   var found = List<Sense>()
@@ -39,6 +47,11 @@ pub fn Memo.with_word(self, place: Place, word: Word) -> Memo {
   var changed = self
   changed.words[place.index()] = word
   changed
+}
+
+// The page with this word in the first stage of damage.
+pub fn Memo.smudged(self, place: Place, toward: Sense) -> Memo {
+  @with_word(place, Word { ..@word(place), damage: Damage { toward, wear: 1 } })
 }
 
 pub fn Memo.spelling(self, place: Place) -> Str { place.spelling(@word(place).sense) }

@@ -24,6 +24,7 @@ pub type Order =
   | next(Seasons)
   | mend(Mending)
   | vow(Creed)
+  | coax(name: Text, other: Text)
   | delegate(Seasons)
   | hint
   | why(Department)
@@ -40,6 +41,7 @@ pub table Mistake | message: Str {
   no_word         | "Name one word, as in 'rescue staff' or 'restore stag'."
   bad_sentence    | "Give a sentence's number, from 1 to 12, as in 'why 1'."
   no_creed        | "Name a creed: wild, faith, revel, host, market or college."
+  no_two_words    | "Name two words, as in 'coax staff to stag'."
 }
 
 fn seasons(text: Str) -> Seasons {
@@ -72,6 +74,8 @@ pub fn parse(line: Str) -> Order {
     ["fix", name, "anyway"] => :mend(Mending { request: :fix, name, is_insisting: true })
     ["rescue" | "r" | "fix" | "restore", ..] => fail Mistake.no_word
     ["vow", ..] => :vow(creed_named(words[1..]) else fail Mistake.no_creed)
+    ["coax", name, "to", other] => :coax(name, other)
+    ["coax", ..] => fail Mistake.no_two_words
     ["why" | "w"] => fail Mistake.bad_sentence
     ["why" | "w", number] => :why(sentence(number))
     ["memo" | "m"] => :show_memo
@@ -109,3 +113,5 @@ expect parse("restore stag later") fails :no_word
 expect parse("fix") fails :no_word
 expect parse("fix stag later") fails :no_word
 expect parse(each("vow", "vow the", "vow dragons", "vow war", "vow wild faith")) fails :no_creed
+expect parse("Coax PAY to Pray") == :coax("pay", "pray")
+expect parse(each("coax", "coax staff stag", "coax staff to", "coax a to b c")) fails :no_two_words

@@ -3,7 +3,7 @@ import ./creed { Creed, ruling_creed, smudges_unseat_nobody }
 import ./disaster { Disaster, disaster_of_year }
 import ./memo { Memo, Place, changed_fairly, copier_luck, places, ran_its_course, wore_gradually }
 import ./stores { Store, Stores }
-import ./vocabulary { Department, Reading }
+import ./vocabulary { Department, Reading, Sense }
 import ./vow { Standing, Vow, seasons_vowed }
 import ./word { Word, damaged_copies }
 
@@ -24,6 +24,10 @@ pub const bottle_size = 6
 // The loyalty that it costs to restore a sacred word.
 pub const revolt_cost = 40
 
+pub const dabs_to_coax = 1
+
+pub const seasons_per_age = 10
+
 // How many copies ahead a disaster or a change of ruler can be seen. Any further, and a word that
 // is still clean could turn in time to make the omen or the portent a lie.
 const foresight = damaged_copies
@@ -37,9 +41,14 @@ pub fn season_of(copy_number: CopyNumber) -> Season { Season.all[(copy_number - 
 
 pub fn year_of(copy_number: CopyNumber) -> Int { (copy_number - 1) / 4 + 1 }
 
+fn age_of(copy_number: CopyNumber) -> Int { (copy_number - 1) / seasons_per_age + 1 }
+
 pub type Outcome = reigning | survived | fell(Store)
 
 pub data Change { place: Place, was: Text, reading: Reading }
+
+// `printed` is the word's sentence as it looks just after the coax.
+pub data Coaxing { was: Text, toward: Text, printed: Text }
 
 // A change of ruler that is to come. `lost` is the outgoing ruler's sacred words that turn with it.
 pub data Portent { incoming: Creed?, outgoing: Creed?, lost: List<Place> }
@@ -54,6 +63,7 @@ pub type Event =
   | new_ruler(Creed?)
   | fluid_issued
   | vowed(Creed)
+  | coaxed(Coaxing)
 
 // Rescuing a word cleans it, and keeps its meaning. Restoring it brings back the Founder's word.
 pub table Remedy | dabs: Int {
@@ -65,6 +75,14 @@ pub type Refusal = not_damaged | not_an_error | too_little_fluid
 
 pub type VowRefusal = already_vowed(Creed) | too_late
 
+pub type CoaxRefusal =
+  | sacred
+  | damaged
+  | no_look_alike
+  | too_late
+  | already_coaxed
+  | too_little_fluid
+
 // All luck comes from `fate` and the copy's number, so nothing that the Keeper does can change it.
 pub type Reign {
   pub readonly fate: u64,
@@ -74,6 +92,7 @@ pub type Reign {
   pub readonly dabs: Int = dabs_per_year,
   pub readonly outcome: Outcome = :reigning,
   pub readonly vow: Vow? = none,
+  pub readonly last_coaxed: CopyNumber? = none,
 }
   claim 0 <= @dabs <= 6
 
@@ -314,6 +333,40 @@ pub fn Reign.vow_standing(self) -> Standing? { @vow?.standing(@seasons_left()) }
 
 pub fn Reign.has_kept_vow(self) -> Bool {
   @outcome is :survived and @vow_standing() is some(:fulfilled)
+}
+
+// Why a word can't be coaxed this way, even with a dab and the age's coax in hand. `toward` is none
+// if the Keeper named a word that has no place there.
+pub fn Reign.path_refusal(self, place: Place, toward: Sense?) -> CoaxRefusal? {
+  target = @memo.word(place)
+  if target.is_sacred() { return :sacred }
+  if target.damage is not none { return :damaged }
+  sense = toward else return :no_look_alike
+  if not place.look_alikes(target.sense).has(sense) { return :no_look_alike }
+  if @copy_number + damaged_copies > last_copy { return :too_late }
+  none
+}
+
+// Smudges a word just as the copier might have.
+pub fn Reign.coax(edit self, place: Place, toward: Sense?) -> Event {
+  require not @is_over()
+
+  if @path_refusal(place, toward) is some(reason) { fail reason }
+  if @last_coaxed is some(earlier) and age_of(earlier) == age_of(@copy_number) {
+    fail CoaxRefusal.already_coaxed
+  }
+
+  if @dabs < dabs_to_coax { fail CoaxRefusal.too_little_fluid }
+
+  sense = toward else panic("a path leads to a look-alike")
+  @dabs -= dabs_to_coax
+  @last_coaxed = @copy_number
+  @memo = @memo.smudged(place, sense)
+  :coaxed(Coaxing {
+    was: @memo.spelling(place),
+    toward: place.spelling(sense),
+    printed: @memo.printed_sentence(place.department),
+  })
 }
 
 // Two Keepers who share a fate meet the same disasters, whatever each has done.

@@ -245,3 +245,10 @@ test "a vow binds the deputy even when only breaking it would save the Office" {
   expect advice(reign)?.remedy == :restore
   expect advice(Reign { ..reign, vow: Vow { creed: :wild } }) is none
 }
+
+test "having coaxed in this age is given as the reason before having no fluid" {
+  var reign = Reign { fate: 1, copy_number: 20, dabs: 0, last_coaxed: 11 }
+  expect reign.coax(payee, 1) fails :already_coaxed
+  reign = Reign { ..reign, last_coaxed: 10 }
+  expect reign.coax(payee, 1) fails :too_little_fluid
+}

@@ -5,7 +5,8 @@ import ./disaster { hazard_of }
 import ./memo { Memo, Part, Place, places }
 import ./prose { listed, paragraph }
 import ./reign {
-  Event, Refusal, Reign, Remedy, VowRefusal, last_copy, revolt_cost, season_of, upkeep, year_of,
+  CoaxRefusal, Event, Refusal, Reign, Remedy, VowRefusal, dabs_to_coax, last_copy, revolt_cost,
+  season_of, upkeep, year_of,
 }
 import ./scenes { scene }
 import ./stores { Store, Stores, signed }
@@ -161,6 +162,12 @@ pub fn hint(reign: Reign, advice: Advice?) -> Text {
   "Your deputy would type: {given.remedy.name} {reign.memo.spelling(given.place)}{insistence}\n"
 }
 
+pub const unknown_word = "The clerks can't tell which word you mean. Name it as it is now read.\n"
+
+fn shortage(reign: Reign, price: Int) -> Text {
+  "That takes {dabs(price)}, and you have {reign.dabs}. More is issued each spring."
+}
+
 pub fn refusal(reign: Reign, remedy: Remedy, place: Place, reason: Refusal) -> Text {
   name = reign.memo.spelling(place)
   paragraph(match reason {
@@ -168,8 +175,7 @@ pub fn refusal(reign: Reign, remedy: Remedy, place: Place, reason: Refusal) -> T
       "'{name}' is wrong, but not damaged. To undo the error, type 'restore {name}'."
     :not_damaged => "'{name}' is not damaged."
     :not_an_error => "'{name}' is already the Founder's word."
-    :too_little_fluid =>
-      "That takes {dabs(remedy.dabs)}, and you have {reign.dabs}. More is issued each spring."
+    :too_little_fluid => shortage(reign, remedy.dabs)
   })
 }
 
@@ -178,6 +184,18 @@ pub fn vow_refusal(reason: VowRefusal) -> Text {
     :already_vowed(creed) => "You are already vowed to {creed.title}.\n"
     :too_late => "It is too late to keep a vow.\n"
   }
+}
+
+pub fn coax_refusal(reign: Reign, place: Place, reason: CoaxRefusal) -> Text {
+  name = reign.memo.spelling(place)
+  paragraph(match reason {
+    :sacred => "'{name}' is sacred, and you dare not smudge it."
+    :damaged => "'{name}' is already damaged."
+    :no_look_alike => "No clerk would take '{name}' for that. Type 'paths {name}'."
+    :too_late => "It is too late for a word to turn."
+    :already_coaxed => "You have already coaxed a word in this age."
+    :too_little_fluid => shortage(reign, dabs_to_coax)
+  })
 }
 
 // Lists the damaged words, most urgent first, with what each turn will change.
@@ -287,5 +305,6 @@ fn headline(event: Event) -> Text {
       "{capitalized(due.hazard.title)} came, and cost {cost} {due.hazard.store.name}."
     :fluid_issued => "Stationery issues the year's correction fluid."
     :vowed(creed) => "You vow that {creed.title} will rule for {seasons_vowed} seasons."
+    :coaxed(smudge) => "You smudge '{smudge.was}' toward '{smudge.toward}': \"{smudge.printed}\""
   }
 }
