@@ -5,6 +5,7 @@ import ./deputy
 import ./ending { epilogue }
 import ./manual
 import ./orders { Mending }
+import ./paths { openings }
 import ./prose { paragraph }
 import ./reign { Event, Reign, seasons_per_age }
 import ./screen
@@ -42,6 +43,12 @@ pub fn Game.answer(edit self, line: Str) -> Text uses nothing {
     :vow(creed) => @make_vow(creed)
     :coax(name, other) => @coax(name, other)
     :why(department) => screen.explanation(@reign.memo, department)
+    :paths_from(name) => {
+      place = @reign.memo.find(name) else return screen.unknown_word
+      screen.paths(@reign.memo, openings(@reign).filter(path => path.place == place))
+    }
+    :paths_to(creed) =>
+      screen.paths(@reign.memo, openings(@reign).filter(path => path.creed == creed))
     :show_memo => screen.season(@reign)
     :show_creeds => screen.creeds(@reign)
     :show_omens => screen.omens(@reign)

@@ -19,6 +19,7 @@ pub const help = """
     fix WORD             restore an error, or rescue the Founder's word
     vow CREED            swear that this creed will rule for 70 seasons
     coax WORD to OTHER   smudge a word toward a look-alike, once an age (1)
+    paths WORD or CREED  see what you could coax, and what it would change
     why N                trace what sentence N does to its two words
     omens                trace what the coming disasters will cost
     creeds               see which way of life your errors are founding

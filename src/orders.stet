@@ -28,6 +28,8 @@ pub type Order =
   | delegate(Seasons)
   | hint
   | why(Department)
+  | paths_from(name: Text)
+  | paths_to(Creed)
   | show_memo
   | show_creeds
   | show_omens
@@ -42,6 +44,7 @@ pub table Mistake | message: Str {
   bad_sentence    | "Give a sentence's number, from 1 to 12, as in 'why 1'."
   no_creed        | "Name a creed: wild, faith, revel, host, market or college."
   no_two_words    | "Name two words, as in 'coax staff to stag'."
+  no_subject      | "Name a word or a creed, as in 'paths staff' or 'paths wild'."
 }
 
 fn seasons(text: Str) -> Seasons {
@@ -76,6 +79,9 @@ pub fn parse(line: Str) -> Order {
     ["vow", ..] => :vow(creed_named(words[1..]) else fail Mistake.no_creed)
     ["coax", name, "to", other] => :coax(name, other)
     ["coax", ..] => fail Mistake.no_two_words
+    ["paths", ..] if creed_named(words[1..]) is some(creed) => :paths_to(creed)
+    ["paths", name] => :paths_from(name)
+    ["paths", ..] => fail Mistake.no_subject
     ["why" | "w"] => fail Mistake.bad_sentence
     ["why" | "w", number] => :why(sentence(number))
     ["memo" | "m"] => :show_memo
@@ -115,3 +121,6 @@ expect parse("fix stag later") fails :no_word
 expect parse(each("vow", "vow the", "vow dragons", "vow war", "vow wild faith")) fails :no_creed
 expect parse("Coax PAY to Pray") == :coax("pay", "pray")
 expect parse(each("coax", "coax staff stag", "coax staff to", "coax a to b c")) fails :no_two_words
+expect parse("paths the College") == :paths_to(:lore)
+expect parse("paths STAFF") == :paths_from("staff")
+expect parse(each("paths", "paths two words", "paths the staff")) fails :no_subject

@@ -3,6 +3,7 @@ import ./creed { Creed, creed_at, ruling_creed, words_to_rule }
 import ./deputy { Advice }
 import ./disaster { hazard_of }
 import ./memo { Memo, Part, Place, places }
+import ./paths { Opening }
 import ./prose { listed, paragraph }
 import ./reign {
   CoaxRefusal, Event, Refusal, Reign, Remedy, VowRefusal, dabs_to_coax, last_copy, revolt_cost,
@@ -218,6 +219,20 @@ fn wearing(reign: Reign) -> Text {
   }
 
   if rows.is_empty() { "" } else { "\nWords that will turn unless you rescue them:\n" + rows }
+}
+
+pub fn paths(page: Memo, openings: [Opening]) -> Text {
+  if openings.is_empty() { return "There is no such path now.\n" }
+
+  var out = row("Words that you could coax:", store => store.name)
+  for path in openings {
+    owner = (path.creed?.title else "the Founder").trim_prefix("the ")
+    name = page.spelling(path.place)
+    label = "  {owner.pad_end(7)}  {name.pad_end(7)} -> {path.reading.sentence()}"
+    out += change_row(label, path.change)
+  }
+
+  out
 }
 
 // Traces a sentence's effect to its two words.

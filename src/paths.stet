@@ -1,0 +1,30 @@
+// The coaxes that are open to the Keeper, and what would come of each.
+import ./creed { Creed, creed_at }
+import ./memo { Place, places }
+import ./reign { Reign }
+import ./stores { Stores }
+import ./vocabulary { Reading, Sense }
+import ./word { damaged_copies }
+
+// `creed` is the look-alike's, and is none for the Founder's word. `reading` and `change` are what
+// the word's warning would show after the coax.
+pub data Opening { place: Place, toward: Sense, creed: Creed?, reading: Reading, change: Stores }
+
+pub fn opening(reign: Reign, place: Place, toward: Sense) -> Opening? {
+  if reign.path_refusal(place, toward) is not none { return none }
+
+  page = reign.memo.smudged(place, toward)
+  (eve, later) = (page.ripened(damaged_copies - 1), page.ripened(damaged_copies))
+  reading = later.reading(place.department)
+  change = reading.effect().minus(eve.reading(place.department).effect())
+  Opening { place, toward, creed: creed_at(later, place), reading, change }
+}
+
+// They are in page order, and then alphabetical by look-alike.
+pub fn openings(reign: Reign) -> List<Opening> {
+  places.flat_map(place => {
+    place.look_alikes(reign.memo.word(place).sense)
+      .sorted_by(toward => place.spelling(toward))
+      .filter_map(toward => opening(reign, place, toward))
+  })
+}
