@@ -7,7 +7,7 @@ import ./disaster { Disaster }
 import ./memo { Place, places }
 import ./reign { Event, Reign, Remedy, ordinary_season, season_of, store_limit }
 import ./stores { Store }
-import ./word { damaged_copies }
+import ./word { Word, damaged_copies }
 
 pub data Advice { remedy: Remedy, place: Place }
 
@@ -59,8 +59,20 @@ fn is_against_vow(reign: Reign, remedy: Remedy, place: Place) -> Bool {
 pub fn advice(reign: Reign) -> Advice? {
   require not reign.is_over()
   claim if result is some(given) { reign.refusal(given.remedy, given.place) is none }
+  claim if result is some(given) { respects_vow(reign, given) }
 
   best_order(reign.without_fate(), reign.omens())
+}
+
+// While the vow can still be fulfilled, the word isn't restored if it is the creed's, and isn't
+// rescued if it would become so.
+spec fn respects_vow(reign: Reign, given: Advice) -> Bool {
+  vow = reign.vow else return true
+  if not 0 < 70 - vow.seasons <= 101 - reign.copy_number { return true }
+  if creed_at(reign.memo, given.place) == vow.creed { return given.remedy is :rescue }
+  damage = reign.memo.word(given.place).damage else return true
+  turned = reign.memo.with_word(given.place, Word { sense: damage.toward })
+  given.remedy is :restore or creed_at(turned, given.place) != vow.creed
 }
 
 // Two reigns that look the same get the same advice, whatever their fates have in store.
@@ -75,6 +87,7 @@ pub proof fn advice_ignores_fate(one: Reign, other: Reign) {
 fn best_order(reign: Reign, omens: [Disaster]) -> Advice? {
   require not reign.is_over()
   claim if result is some(given) { reign.refusal(given.remedy, given.place) is none }
+  claim if result is some(given) { respects_vow(reign, given) }
 
   // A rescue can wait until the last moment, unless the fluid is about to dry up in the bottle.
   has_spare_fluid = season_of(reign.copy_number) is :winter and reign.dabs > 3

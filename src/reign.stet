@@ -101,8 +101,14 @@ pub type Reign {
   claim if @outcome is :fell(store) { @stores.amount(store) <= 0 }
   claim if @outcome is :survived { @copy_number == 100 }
 
+  // Once it is too late for a vow, nothing brings it back.
+  claim every method {
+    if (old self).vow_standing() is some(:too_late) { @vow_standing() is some(:too_late) }
+  }
+
 pub fn Reign.new(fate: u64) -> Reign {
   claim result.fate == fate and result.copy_number == 1 and result.outcome is :reigning
+  claim result.vow is none
   claim every word in result.memo.words { word.sense == 0 and word.damage is none }
 
   Reign { fate }
@@ -116,8 +122,8 @@ pub fn Reign.seasons_left(self) -> Int {
 }
 
 // The reign as the screen shows it, for trying out the brush. Its fate is a blank, so its omens,
-// its forecast and its next copy say nothing about the real ones.
-pub fn Reign.without_fate(self) -> Reign { Reign { ..self, fate: 0 } }
+// its forecast and its next copy say nothing about the real ones. Nor does it recall any coax.
+pub fn Reign.without_fate(self) -> Reign { Reign { ..self, fate: 0, last_coaxed: none } }
 
 // What a season under this page does to the stores.
 pub fn ordinary_season(page: Memo) -> Stores {
@@ -204,6 +210,15 @@ pub fn Reign.pass_season(edit self) -> List<Event> {
 
   claim every event in result { event is not :revolt(_) }
 
+  // The season counts toward a vow just if its creed ruled the page that was obeyed, fatal or not.
+  claim if old @vow is some(was) {
+    @vow is some(now)
+      and now.creed == was.creed
+      and now.seasons == was.seasons + if ruling_creed(old @memo) == was.creed { 1 } else { 0 }
+  } else {
+    @vow is none
+  }
+
   var events = List<Event>()
   if @disaster_now() is some(due) { events.push(:struck(due, due.cost(@memo))) }
   if edit @vow is some(vow) and ruling_creed(@memo) == vow.creed { vow.seasons += 1 }
@@ -265,7 +280,7 @@ pub fn Reign.would_cause_revolt(self, remedy: Remedy, place: Place) -> Bool {
 
 pub fn Reign.apply(edit self, remedy: Remedy, place: Place) -> List<Event> {
   require not @is_over()
-  claim @fate == old @fate
+  claim @fate == old @fate and @vow == old @vow
 
   spec target = (old @memo).word(place)
   spec is_needed = if remedy is :rescue { target.damage is not none } else { target.sense != 0 }
@@ -322,6 +337,8 @@ pub fn Reign.apply(edit self, remedy: Remedy, place: Place) -> List<Event> {
 
 pub fn Reign.make_vow(edit self, creed: Creed) -> Event {
   require not @is_over()
+  claim succeeds == (old @vow is none and @copy_number <= 31)
+  claim self == if fails { old self } else { Reign { ..old self, vow: Vow { creed, seasons: 0 } } }
 
   if @vow is some(made) { fail VowRefusal.already_vowed(made.creed) }
   if @seasons_left() < seasons_vowed { fail VowRefusal.too_late }
@@ -329,9 +346,24 @@ pub fn Reign.make_vow(edit self, creed: Creed) -> Event {
   :vowed(creed)
 }
 
-pub fn Reign.vow_standing(self) -> Standing? { @vow?.standing(@seasons_left()) }
+pub fn Reign.vow_standing(self) -> Standing? {
+  claim (result is none) == (@vow is none)
+  claim if @vow is some(vow) and not @is_over() {
+    spare = (101 - @copy_number) - (70 - vow.seasons)
+    match result {
+      some(:in_reach(to_spare)) => vow.seasons < 70 and to_spare == spare and spare >= 0
+      some(:too_late) => spare < 0
+      else => vow.seasons >= 70
+    }
+  }
+
+  @vow?.standing(@seasons_left())
+}
 
 pub fn Reign.has_kept_vow(self) -> Bool {
+  claim result == (@outcome is :survived and @vow is some(vow) and vow.seasons >= 70)
+  claim not (result and @vow_standing() is some(:too_late))
+
   @outcome is :survived and @vow_standing() is some(:fulfilled)
 }
 
@@ -350,6 +382,7 @@ pub fn Reign.path_refusal(self, place: Place, toward: Sense?) -> CoaxRefusal? {
 // Smudges a word just as the copier might have.
 pub fn Reign.coax(edit self, place: Place, toward: Sense?) -> Event {
   require not @is_over()
+  claim @vow == old @vow
 
   if @path_refusal(place, toward) is some(reason) { fail reason }
   if @last_coaxed is some(earlier) and age_of(earlier) == age_of(@copy_number) {
