@@ -5,7 +5,7 @@ import ./memo { Memo, Place, changed_fairly, copier_luck, places, ran_its_course
 import ./stores { Store, Stores }
 import ./vocabulary { Department, Reading, Sense }
 import ./vow { Standing, Vow, seasons_vowed }
-import ./word { Word, damaged_copies }
+import ./word { Damage, Word, can_be_misread, damaged_copies }
 
 pub const last_copy = 100
 
@@ -184,7 +184,7 @@ pub fn Reign.forecast(self) -> Stores {
 // The Office obeys this copy for a season. Then, if it still stands, the next copy is made.
 pub fn Reign.pass_season(edit self) -> List<Event> {
   require not @is_over()
-  claim @fate == old @fate
+  claim @fate == old @fate and @last_coaxed == old @last_coaxed
   claim every index in 0..24 { changed_fairly((old @memo).words[index], @memo.words[index]) }
   claim @is_over()
     or every index in 0..24 { wore_gradually((old @memo).words[index], @memo.words[index]) }
@@ -280,7 +280,7 @@ pub fn Reign.would_cause_revolt(self, remedy: Remedy, place: Place) -> Bool {
 
 pub fn Reign.apply(edit self, remedy: Remedy, place: Place) -> List<Event> {
   require not @is_over()
-  claim @fate == old @fate and @vow == old @vow
+  claim @fate == old @fate and @vow == old @vow and @last_coaxed == old @last_coaxed
 
   spec target = (old @memo).word(place)
   spec is_needed = if remedy is :rescue { target.damage is not none } else { target.sense != 0 }
@@ -382,7 +382,32 @@ pub fn Reign.path_refusal(self, place: Place, toward: Sense?) -> CoaxRefusal? {
 // Smudges a word just as the copier might have.
 pub fn Reign.coax(edit self, place: Place, toward: Sense?) -> Event {
   require not @is_over()
-  claim @vow == old @vow
+
+  spec target = (old @memo).word(place)
+  spec is_first_of_age =
+    not (old @last_coaxed is some(earlier) and (earlier - 1) / 10 == ((old @copy_number) - 1) / 10)
+  claim succeeds
+    == (not target.is_sacred()
+      and target.damage is none
+      and toward is some(sense)
+      and can_be_misread(place.spelling(target.sense), place.spelling(sense))
+      and @copy_number <= 97
+      and is_first_of_age
+      and old @dabs >= 1)
+  claim if fails { self == old self }
+
+  // It costs a dab and the age's coax. It leaves the stores, the fate and the vow alone.
+  claim if succeeds {
+    self == Reign { ..old self, memo: @memo, dabs: old @dabs - 1, last_coaxed: @copy_number }
+  }
+
+  claim if succeeds and toward is some(sense) {
+    @memo.word(place) == Word { ..target, damage: Damage { toward: sense, wear: 1 } }
+  }
+
+  claim every other: Place {
+    other == place or @memo.word(other) == (old @memo).word(other)
+  }
 
   if @path_refusal(place, toward) is some(reason) { fail reason }
   if @last_coaxed is some(earlier) and age_of(earlier) == age_of(@copy_number) {
