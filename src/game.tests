@@ -389,7 +389,7 @@ test "whatever is typed, no word turns unless its damage was printed since it wa
   lowered = shown.lower_ascii()
   for line in lowered.lines() {
     for token in line.words() {
-      if token.has('#') or token.has('_') { blots.push(token.trim_chars(ascii_set("'().,"))) }
+      if token.has('#') or token.has('_') { blots.push(token.trim_chars(ascii_set("\"'().,"))) }
     }
 
     [before, name, after, ..] = line.split('\'').list() else continue
@@ -1034,4 +1034,10 @@ test "'paths' has a row for just the coaxes that work, and the warning and the t
   }
 
   expect joint_turns > 0 and turns_at_the_end > 0
+}
+
+test "a coaxed word is shown damaged before it turns, even if every page between is skipped" {
+  shown = transcript(0, "coax pay to pray, deputy 12")
+  expect shown.starts_with("You smudge 'pay' toward 'pray': \"P#y the staff.\"\n")
+  expect shown.contains("'pay' has turned: \"Pray to the staff.\"")
 }
