@@ -22,3 +22,17 @@ grep -qF 'THE OFFICE HAS FALLEN' out
 grep -qF 'no such order' out
 grep -qF "can't tell which word" out
 grep -qF 'THE OFFICE HAS FALLEN' out
+
+# So are huge names for a creed, a path and a look-alike, and a vowed reign is played to its end.
+{
+  for order in 'vow' 'paths' 'coax staff to'; do
+    printf '%s ' "$order"
+    head -c 20000000 /dev/zero | tr '\0' x
+    echo
+  done
+  printf 'vow wild\ncoax staff to stag\ndeputy 9223372036854775807\n'
+} | "$PROGRAM" --seed 1 > out
+grep -qF 'Name a creed' out
+grep -qF "can't tell which word" out
+grep -qF "No clerk would take 'staff'" out
+grep -qF 'You vowed 70 seasons to the Wild' out
