@@ -27,6 +27,15 @@ portent says so:
 
     Portent: no creed will rule (next). The Market loses donors.
 
+For a harder reign, `vow CREED` by copy 31 that one creed will rule for 70 seasons, and then endure.
+Once in each age of ten copies, `coax WORD to OTHER` spends a dab to smudge a word toward a
+look-alike. `paths WORD` and `paths CREED` list what you could coax, and what it would change.
+
+    Vow: the Wild has ruled 12 of 70 seasons, with 9 to spare.
+
+While the vow is in reach, your deputy won't work against it, even to save the Office. Every seed
+can be survived, but not every vow can be kept.
+
 ## How sure we are
 
 **Proved**
@@ -56,8 +65,25 @@ that return, so they don't rule out a crash.
 - A `fix` is carried out just when its word is an error or is damaged, you can pay, and you have
   confirmed any revolt. It costs 2 dabs for an error and 1 otherwise, and leaves the Founder's word,
   clean. One that is refused changes nothing.
-- Only `next`, `deputy`, `rescue`, `restore` and `fix` change the reign, and asking for N seasons
-  passes just N, unless the reign ends first. Reading your line as an order is only tested.
+- A vow is accepted just when it is your first and it is no later than copy 31, and changes nothing
+  else. Its count starts at 0, and goes up by one for just the seasons obeyed under its creed, even
+  a fatal one. It is kept just when the count is at least 70 and the Office endured. It is too late
+  just when the seasons left can't bring it to 70, and then it stays too late and is never kept.
+  The vow's line, and its words in the chronicle and the ending, are only tested.
+- While a vow is short of 70 and not too late, your deputy never advises restoring a word of its
+  creed, or rescuing an outside word that is wearing toward it. That the advice is otherwise the
+  same is only tested.
+- A coax succeeds just when the word is clean and not sacred, the other is a look-alike, it is no
+  later than copy 97, your last coax wasn't in this age, and you have a dab. It costs that dab, and
+  gives the word the first stage of damage. It changes no word's age, no other word, no store and
+  none of the luck. One that is refused changes nothing. Which words look alike, and which reason a
+  refusal gives, are only tested.
+- If you coax a word, do nothing more and the Office lasts, it turns in the third copy after, with
+  the creed, the sentence and the figures that were worked out for its path. Which paths are listed,
+  their order and their text are only tested.
+- Only `next`, `deputy`, `rescue`, `restore`, `fix`, `vow` and `coax` change the reign, and asking
+  for N seasons passes just N, unless the reign ends first. Reading your line as an order is only
+  tested.
 - Restoring a sacred error causes a revolt that costs 40 loyalty. No season and no other use of the
   brush causes one, and no other use of the brush touches the stores.
 - Nothing that you do changes which disasters come or when, or the copier's luck. If two Keepers of
@@ -66,9 +92,9 @@ that return, so they don't rule out a crash.
 - Looking up to three copies ahead, as warnings and omens do, gives each word the meaning and the
   age that it will really have if you do nothing, whatever is smudged meanwhile. The sentences and
   the figures that the screen makes of that are only tested.
-- Your deputy's hint depends only on the copy's number, the page, the stores, the fluid and the
-  omens, which reach no more than three copies ahead. So it can't go by smudges that are yet to
-  come.
+- Your deputy's hint depends only on the copy's number, the page, the stores, the fluid, your vow
+  and the omens, which reach no more than three copies ahead. So it can't go by smudges that are yet
+  to come.
 
 **Checked each time a reign begins**
 - Every seed can be survived. Your deputy first plays the reign through, and you are only dealt one
@@ -88,6 +114,8 @@ that return, so they don't rule out a crash.
   turns, and the news names each change of ruler.
 - `fix` gives the same answer and the same game as `restore` on an error, and as `rescue` on a
   Founder's word. This is tested for every word, throughout two reigns.
+- `paths` has a row for just the coaxes that work, with the sentence and the figures of the warning
+  that follows. This is tested for every word, throughout one reign.
 - All that the deputy is told can be read off the screen, apart from the age of a Founder's word,
   which you could count.
 - How often words are smudged, and that the whole program repeats a reign from its seed and orders.
