@@ -1,9 +1,10 @@
 # Notes
 
 ## Open questions
-- Should a vow also stop the deputy from *restoring* an error outside my creed that is wearing
-  toward it? That ends the change just as a rescue would, but the ticket forbids only the rescue,
-  and has the deputy choose among the other orders as before. So for now the deputy may.
+- Is one "Smudged in copy N" line acceptable in the report of a `wait` from spring? The ticket drops
+  the routine notices, but a word that is smudged in summer has turned by the next spring's page, so
+  I would never see it damaged. That breaks rule 1, which the ticket doesn't name. So for now that
+  one line is kept, in just the waits in which such a word turns.
 
 ## Rules that must always hold
 1. A word never changes meaning unless I have seen it damaged first. My own restoration of a word
@@ -28,6 +29,8 @@
     just when that is at least 70 and the Office endured, and never after "It is too late".
 14. A coax changes no other word, no store and none of the luck. If I then do nothing and the Office
     lasts, the word turns three copies later, just as `paths` said.
+15. `wait` leaves the reign, my vow and the chronicle just as pressing Enter that many times would.
+16. The figures that `wait` gives are exactly the change in my stores.
 
 ## Other rules that a player will notice
 The game's `help` gives the prices and limits. These are the rest.
@@ -51,11 +54,20 @@ The game's `help` gives the prices and limits. These are the rest.
 - A portent also names, in page order, any words that are sacred to the outgoing ruler in the copy
   before, and that turn in the copy itself.
 - Portents follow the page as it now is, so `memo` shows new ones after a use of the brush. The
-  brush's own reply has none, and nor do the pages that `next N` and `deputy N` skip.
+  brush's own reply has none, and nor do the pages that `next N`, `deputy N` and `wait` skip.
 - Every year but the first has one disaster, foreseen three copies ahead. Each of the six kinds
   comes four times, and grows with the years. The page can ward one off, but never profit by it.
 - `next N` and `deputy N` don't stop for warnings. They print the new smudges of each page that they
   skip. The deputy will cause a revolt if it pays.
+- `wait` passes the seasons until the next spring's copy is made, or the reign ends. It never uses
+  the brush, and is refused if anything follows it.
+- Its report has the headlines of disasters, turned words, newly sacred words and changes of ruler,
+  and any age that ends, in the words and the order of `next`. It has no scenes under the headlines,
+  and no notice of fluid. It has no smudges either, apart from summer's if it goes from one spring's
+  copy to the next, as those words have turned by then.
+- The report's last line counts each season obeyed, even a fatal one, and gives what each store
+  gained or lost after its limit. A fatal loss counts in full, below 0. A store that ends as it
+  began is left out, and if all do it says "no change".
 - An age is ten seasons. A fall ends the age early, and sets the last copy beside the first.
 - A vow is free, and never touches the stores. It can be made once a reign, up to copy 31, and a
   second one is refused as a second even after that. No seed is promised to let a vow be kept.
@@ -65,8 +77,8 @@ The game's `help` gives the prices and limits. These are the rest.
   this one, less those still needed. Below 0 it is too late, and from 70 it says "Now endure".
   Either ending says whether the vow was kept or broken.
 - While a vow has seasons to spare, even 0, the deputy and `hint` never restore a word of its creed,
-  sacred or not, or rescue a word from outside it that is wearing toward it, even to save the
-  Office. They never vow or coax. My own brush isn't bound.
+  sacred or not, and neither rescue nor restore a word from outside it that is wearing toward it,
+  even to save the Office. They never vow or coax. My own brush isn't bound.
 - A coax gives a word the first stage of damage at once, toward any look-alike that the copier could
   choose, even the Founder's word. The word keeps its age, and is then like any other smudged word,
   so its turn is never a revolt. Rescuing it doesn't give the age's coax back.
