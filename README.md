@@ -71,8 +71,8 @@ that return, so they don't rule out a crash.
   just when the seasons left can't bring it to 70, and then it stays too late and is never kept.
   The vow's line, and its words in the chronicle and the ending, are only tested.
 - While a vow is short of 70 and not too late, your deputy never advises restoring a word of its
-  creed, or rescuing an outside word that is wearing toward it. That the advice is otherwise the
-  same is only tested.
+  creed, or rescuing or restoring an outside word that is wearing toward it. That the advice is
+  otherwise the same is only tested.
 - A coax succeeds just when the word is clean and not sacred, the other is a look-alike, it is no
   later than copy 97, your last coax wasn't in this age, and you have a dab. It costs that dab, and
   gives the word the first stage of damage. It changes no word's age, no other word, no store and

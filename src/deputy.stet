@@ -48,11 +48,8 @@ fn is_against_vow(reign: Reign, remedy: Remedy, place: Place) -> Bool {
   vow = reign.vow else return false
   if reign.vow_standing() is not some(:in_reach(_)) { return false }
 
-  is_member = creed_at(reign.memo, place) == vow.creed
-  match remedy {
-    :restore => is_member
-    :rescue => not is_member and creed_at(reign.memo.ripened(damaged_copies), place) == vow.creed
-  }
+  if creed_at(reign.memo, place) == vow.creed { return remedy is :restore }
+  creed_at(reign.memo.ripened(damaged_copies), place) == vow.creed
 }
 
 // The best use of the brush just now, or none if the page is best left to ripen.
@@ -65,14 +62,14 @@ pub fn advice(reign: Reign) -> Advice? {
 }
 
 // While the vow can still be fulfilled, the word isn't restored if it is the creed's, and isn't
-// rescued if it would become so.
+// touched at all if it would become so.
 spec fn respects_vow(reign: Reign, given: Advice) -> Bool {
   vow = reign.vow else return true
   if not 0 < 70 - vow.seasons <= 101 - reign.copy_number { return true }
   if creed_at(reign.memo, given.place) == vow.creed { return given.remedy is :rescue }
   damage = reign.memo.word(given.place).damage else return true
   turned = reign.memo.with_word(given.place, Word { sense: damage.toward })
-  given.remedy is :restore or creed_at(turned, given.place) != vow.creed
+  creed_at(turned, given.place) != vow.creed
 }
 
 // Two reigns that look the same get the same advice, whatever their fates have in store.

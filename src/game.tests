@@ -770,6 +770,15 @@ test "a vow binds the deputy and the hint, and not the Keeper's own brush" {
   expect words_after(shown, "You paint out '") == ["forts"]
 }
 
+test "the deputy doesn't restore an error that is wearing toward the vow's creed, but I may" {
+  var game = Game(24)
+  for order in ["vow wild", "deputy 14"] { _ = game.answer(order) }
+  expect game.answer("why 3").contains("'jam' is wearing toward 'ram', a word of the Wild.")
+  expect game.answer("hint") == "Your deputy would let the page ripen, and type: next\n"
+  expect game.answer("deputy 1").starts_with("== COPY 16 ")
+  expect game.answer("restore jam").starts_with("You paint out 'jam'")
+}
+
 test "a coaxed word warns and turns like any other, and the next coax comes with copy 11" {
   var game = Game(7)
   expect game.answer("coax staff to stag").lines() == [

@@ -206,11 +206,10 @@ test "a vow is kept if the hundredth season brings it to 70, unless that season 
 // The creeds whose vow this order would go against.
 fn creeds_wronged(reign: Reign, given: Advice) -> List<Creed> {
   own = creed_at(reign.memo, given.place)
-  if given.remedy is :restore { return Creed.all.filter(creed => own == creed) }
-
-  damage = reign.memo.word(given.place).damage else panic("a clean word was rescued")
+  robbed = Creed.all.filter(creed => given.remedy is :restore and own == creed)
+  damage = reign.memo.word(given.place).damage else return robbed
   heading = creed_at(reign.memo.with_word(given.place, Word { sense: damage.toward }), given.place)
-  Creed.all.filter(creed => own != creed and heading == creed)
+  robbed + Creed.all.filter(creed => own != creed and heading == creed)
 }
 
 test "a vow changes the deputy's advice just when it is in reach and the advice would wrong it" {
@@ -244,6 +243,16 @@ test "a vow binds the deputy even when only breaking it would save the Office" {
   reign = Reign { fate: 1, memo: page, stores: Stores { food: 99, money: 5, loyalty: 99 } }
   expect advice(reign)?.remedy == :restore
   expect advice(Reign { ..reign, vow: Vow { creed: :wild } }) is none
+}
+
+test "an error that is wearing toward a creed is spared only by a vow to it that is in reach" {
+  jam = Place { department: :works, part: :noun }
+  page = with_errors(Memo {}, ["jam"]).smudged(jam, jam.sense_of("ram") else panic("no ram"))
+  reign = Reign { fate: 1, memo: page, stores: Stores { food: 5, money: 150, loyalty: 150 } }
+  expect advice(Reign { ..reign, vow: Vow { creed: :wild } }) is none
+
+  vow: Vow? = each(none, Vow { creed: :faith }, Vow { creed: :wild, seasons: 70 })
+  expect advice(Reign { ..reign, vow }) == Advice { remedy: :restore, place: jam }
 }
 
 test "having coaxed in this age is given as the reason before having no fluid" {
