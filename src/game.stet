@@ -62,6 +62,17 @@ pub fn Game.answer(edit self, line: Str) -> Text uses nothing {
   }
 }
 
+// What there is to tell of a season. `account` is empty unless an age of the chronicle ended.
+data Tidings { events: List<Event>, account: Text }
+
+fn Game.pass_season(edit self, is_delegated: Bool) -> Tidings {
+  ends_age = @reign.copy_number % seasons_per_age == 0
+  events = if is_delegated { deputy.serve_season(edit @reign) } else { @reign.pass_season() }
+  for event in events { @chronicle.witness(event) }
+  account = if ends_age or @reign.is_over() { @close_age() } else { "" }
+  Tidings { events, account }
+}
+
 fn Game.pass_seasons(edit self, seasons: Int, is_delegated: Bool) -> Text {
   // Just as many seasons pass as were asked for, unless the reign ends first.
   claim @reign.is_over() or @reign.copy_number == old @reign.copy_number + max(seasons, 0)
@@ -71,10 +82,8 @@ fn Game.pass_seasons(edit self, seasons: Int, is_delegated: Bool) -> Text {
     // The Keeper has seen the first of these pages, and won't be shown the others.
     if passed > 0 { out += screen.fresh_smudges(@reign) }
 
-    ends_age = @reign.copy_number % seasons_per_age == 0
-    events = if is_delegated { deputy.serve_season(edit @reign) } else { @reign.pass_season() }
-    out += @announce(events)
-    if ends_age or @reign.is_over() { out += @close_age() }
+    tidings = @pass_season(is_delegated)
+    out += tidings.events.map(event => screen.news(event)).join("") + tidings.account
     if @reign.is_over() { break }
   }
 
