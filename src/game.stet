@@ -7,8 +7,9 @@ import ./manual
 import ./orders { Mending }
 import ./paths { openings }
 import ./prose { paragraph }
-import ./reign { Event, Reign, seasons_per_age }
+import ./reign { Event, Reign, season_of, seasons_per_age }
 import ./screen
+import ./word { damaged_copies }
 
 pub type Game { seed: u64, reign: Reign, chronicle: Chronicle, has_quit: Bool = false }
 
@@ -32,11 +33,12 @@ pub fn Game.answer(edit self, line: Str) -> Text uses nothing {
 
   // Looking, asking, quitting and mistyping cost nothing.
   claim @reign == old @reign
-    or orders.parse returned :next(_) | :delegate(_) | :mend(_) | :vow(_) | :coax(_, _)
+    or orders.parse returned :next(_) | :wait | :delegate(_) | :mend(_) | :vow(_) | :coax(_, _)
 
   order = orders.parse(line) catch mistake { return paragraph(mistake.message) }
   match order {
     :next(seasons) => @pass_seasons(seasons, is_delegated: false)
+    :wait => @wait()
     :delegate(seasons) => @pass_seasons(seasons, is_delegated: true)
     :hint => screen.hint(@reign, deputy.advice(@reign))
     :mend(mending) => @mend(mending)
@@ -89,6 +91,25 @@ fn Game.pass_seasons(edit self, seasons: Int, is_delegated: Bool) -> Text {
 
   gap = if out.is_empty() or out.ends_with("\n\n") { "" } else { "\n" }
   out + gap + @view()
+}
+
+fn Game.wait(edit self) -> Text {
+  start = @reign
+  var reports = List<Text>(), first_smudges = ""
+  loop {
+    tidings = @pass_season(is_delegated: false)
+    reports.push(screen.headlines(tidings.events) + tidings.account)
+    if @reign.is_over() or season_of(@reign.copy_number) is :spring { break }
+    if reports.size == 1 { first_smudges = screen.fresh_smudges(@reign) }
+  }
+
+  summary = screen.waited(reports.size, @reign.stores.minus(start.stores))
+
+  // No word may turn without having been seen damaged. In a whole year, those that were smudged on
+  // the first skipped page have turned. Any later smudge is still on the page for the Keeper to
+  // see.
+  if @reign.copy_number - start.copy_number > damaged_copies { reports.insert(1, first_smudges) }
+  reports.join("") + summary + "\n" + @view()
 }
 
 fn Game.mend(edit self, mending: Mending) -> Text {

@@ -14,6 +14,7 @@ pub const welcome = """
 pub const help = """
   ORDERS
     Enter, or next N     obey this copy and make the next, once or N times
+    wait                 let the seasons pass until spring, and report briefly
     rescue WORD, or r    clean a damaged word, and keep its meaning (1 dab)
     restore WORD         put the Founder's word back in place of an error (2)
     fix WORD             restore an error, or rescue the Founder's word

@@ -22,6 +22,7 @@ pub data Mending { request: Request, name: Text, is_insisting: Bool = false }
 
 pub type Order =
   | next(Seasons)
+  | wait
   | mend(Mending)
   | vow(Creed)
   | coax(name: Text, other: Text)
@@ -40,6 +41,7 @@ pub type Order =
 pub table Mistake | message: Str {
   unknown_order   | "The clerks know no such order. Type 'help' for the ones they do."
   bad_seasons     | "Give a number of seasons, as in 'next 4'."
+  wait_with_more  | "Type 'wait' alone, or 'next N' for a number of seasons."
   no_word         | "Name one word, as in 'rescue staff' or 'restore stag'."
   bad_sentence    | "Give a sentence's number, from 1 to 12, as in 'why 1'."
   no_creed        | "Name a creed: wild, faith, revel, host, market or college."
@@ -70,6 +72,8 @@ pub fn parse(line: Str) -> Order {
   match words {
     [] | ["next" | "n"] => :next(1)
     ["next" | "n", count] => :next(seasons(count))
+    ["wait"] => :wait
+    ["wait", ..] => fail Mistake.wait_with_more
     ["rescue" | "r", name] => :mend(Mending { request: :rescue, name })
     ["restore", name] => :mend(Mending { request: :restore, name })
     ["restore", name, "anyway"] => :mend(Mending { request: :restore, name, is_insisting: true })
@@ -100,6 +104,7 @@ pub fn parse(line: Str) -> Order {
 test parse {
   ""                => :next(1)
   "  NEXT   4 "     => :next(4)
+  " WAIT "          => :wait
   "why 12"          => :why(:posterity)
   "vow the Wild"    => :vow(:wild)
   "vow faith"       => :vow(:faith)
@@ -112,6 +117,7 @@ test parse {
 expect parse("Rescue STAFF") == :mend(Mending { request: :rescue, name: "staff" })
 expect parse("restore") fails :no_word
 expect parse("next 0") fails :bad_seasons
+expect parse(each("wait 1", "wait for spring")) fails :wait_with_more
 expect parse("why 13") fails :bad_sentence
 expect parse("why -9223372036854775808") fails :bad_sentence
 expect parse("dance") fails :unknown_order

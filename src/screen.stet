@@ -305,6 +305,19 @@ pub fn news(event: Event) -> Text {
   paragraph(headline(event)) + story
 }
 
+// The news in brief, without the scenes or the routine notices.
+pub fn headlines(events: [Event]) -> Text {
+  events
+    .filter(event => event is :struck(_, _) | :misread(_) | :hallowed(_) | :new_ruler(_))
+    .map(event => paragraph(headline(event)))
+    .join("")
+}
+
+pub fn waited(seasons: Int, change: Stores) -> Text {
+  figures = if change == Stores {} { "no change" } else { change.describe() }
+  "You waited {seasons.with_noun("season", "seasons")}: {figures}.\n"
+}
+
 fn headline(event: Event) -> Text {
   match event {
     :misread(change) => "'{change.was}' has turned: \"{change.reading.sentence()}\""
