@@ -1168,3 +1168,88 @@ test "a word that is smudged and turns within one 'wait' is shown damaged first"
     "'words' has turned: \"Keep the woods forever.\"",
   ]
 }
+
+// The lines of news in a reply, which come before the season's screen or the ending.
+fn news_lines(shown: Str) -> List<Text> {
+  lines = shown.lines().filter(line => not line.is_empty()).map(line => "{line}")
+  end = lines.find_where(line => line.starts_with("== COPY") or line.starts_with("THE OFFICE HAS"))
+    else panic("no screen")
+  copy lines[..end]
+}
+
+// Presses Enter until spring or the end, and returns what 'wait' should have said of it.
+fn wait_by_hand(edit game: Game) -> List<Text> {
+  first = game.reign
+  var pages = List<Reign>(), news = List<List<Text>>()
+  loop {
+    shown = game.answer("")
+    pages.push(game.reign)
+    news.push(news_lines(shown).filter(line => {
+      not line.starts_with("    ") and not line.starts_with("Stationery")
+    }))
+
+    if game.is_over() or shown.contains(", spring of year ") { break }
+  }
+
+  // These have turned, though they were clean on the only page that the Keeper saw.
+  unseen = memo.places.filter(place => {
+    first.memo.word(place).damage is none
+      and game.reign.memo.spelling(place) != first.memo.spelling(place)
+  })
+
+  if not unseen.is_empty() {
+    page = pages[0].memo
+    blots = unseen.map(place => "{page.spelling(place)} ({page.printed_word(place)})")
+    notice = paragraph("Smudged in copy {pages[0].copy_number}: {blots.join(", ")}.")
+    news[0] += notice.lines().map(line => "{line}")
+  }
+
+  (was, now) = (first.stores, game.reign.stores)
+  changes = [
+    ("food", now.food - was.food),
+    ("money", now.money - was.money),
+    ("loyalty", now.loyalty - was.loyalty),
+  ]
+    .filter(((_, gain)) => gain != 0)
+    .map(((name, gain)) => "{name} {if gain > 0 { "+" } else { "" }}{gain}")
+  span: Text = if pages.size == 1 { "1 season" } else { "{pages.size} seasons" }
+  total: Text = if changes.is_empty() { "no change" } else { changes.join(", ") }
+  news.flat_map(lines => lines) + ["You waited {span}: {total}."]
+}
+
+// Returns the reply to 'wait'.
+fn check_wait(game: Game) -> Text {
+  var waiting = copy game, pressing = copy game
+  shown = waiting.answer("wait")
+  expect news_lines(shown) == wait_by_hand(edit pressing)
+  expect waiting == pressing
+  expect shown.ends_with(".\n\n{pressing.view()}")
+  shown
+}
+
+test "'wait' is just pressing Enter until spring, told briefly, from anywhere in a reign" {
+  set_time_limit(120s)
+  replies = positions(reigns: 6).map(reign => check_wait(game_at(reign)))
+  for sign in ["Smudged", "now rules", "AGE, CALLED", "no change", "HAS FALLEN", "HAS ENDURED"] {
+    expect replies.any(reply => reply.contains(sign))
+  }
+}
+
+test "whatever was typed before, 'wait' leaves the vow and the chronicle as Enter would" (
+  seed: u64,
+  creed: Creed,
+  moves: List<Move>,
+) {
+  set_time_limit(120s)
+  var game = Game(seed)
+  for move in [Move.vow(creed)] + moves {
+    _ = game.answer(line_for(game, move))
+    if game.is_over() { break }
+    _ = check_wait(game)
+  }
+}
+
+test "'wait' counts each of its seasons toward a vow" {
+  var game = game_after(18, "deputy 30, vow revel")
+  expect check_wait(game).contains("\nVow: the Revel has ruled 2 of 70 seasons, with 0 to spare.\n")
+}
