@@ -75,12 +75,29 @@ fn Game.pass_season(edit self, is_delegated: Bool) -> Tidings {
   Tidings { events, account }
 }
 
+// The whole game, with its reign, vow and chronicle, after some presses of Enter.
+spec fn after_enters(game: Game, presses: Int) -> Game? {
+  if presses <= 0 { return game }
+  after_enter(try after_enters(game, presses - 1))
+}
+
+fn after_enter(game: Game) -> Game? {
+  if game.reign.is_over() { return none }
+  var later = game
+  _ = later.pass_season(is_delegated: false)
+  later
+}
+
 fn Game.pass_seasons(edit self, seasons: Int, is_delegated: Bool) -> Text {
   // Just as many seasons pass as were asked for, unless the reign ends first.
   claim @reign.is_over() or @reign.copy_number == old @reign.copy_number + max(seasons, 0)
+  claim if seasons == 1 and not is_delegated { after_enter(old self) == self }
 
   var out = ""
   for passed in 0..seasons {
+    invariant if passed == 0 { self == old self }
+    invariant if passed == 1 and not is_delegated { after_enter(old self) == self }
+
     // The Keeper has seen the first of these pages, and won't be shown the others.
     if passed > 0 { out += screen.fresh_smudges(@reign) }
 
@@ -93,10 +110,35 @@ fn Game.pass_seasons(edit self, seasons: Int, is_delegated: Bool) -> Text {
   out + gap + @view()
 }
 
+// The season that ends a reign is obeyed, though no copy follows it.
+spec fn seasons_obeyed(before: Reign, after: Reign) -> Int {
+  after.copy_number - before.copy_number + if after.is_over() { 1 } else { 0 }
+}
+
 fn Game.wait(edit self) -> Text {
+  require not @reign.is_over()
+
+  // It ends with the next spring's copy, or sooner with the reign.
+  spec spring = old @reign.copy_number + 4 - ((old @reign.copy_number) - 1) % 4
+  claim if @reign.is_over() { @reign.copy_number < spring } else { @reign.copy_number == spring }
+
+  // It leaves the game as Enter would, pressed once for each season that was obeyed.
+  claim after_enters(old self, seasons_obeyed(old @reign, @reign)) == self
+
+  // The last line is given that number, and just what each store gained or lost.
+  claim screen.waited.calls.size == 1
+  claim every screen.waited(seasons, change) returned _ {
+    seasons == seasons_obeyed(old @reign, @reign)
+      and (old @reign.stores).plus(change) == @reign.stores
+  }
+
   start = @reign
   var reports = List<Text>(), first_smudges = ""
   loop {
+    invariant not @reign.is_over() and @reign.copy_number < spring
+    invariant @reign.copy_number == start.copy_number + reports.size
+    invariant after_enters(old self, reports.size) == self
+
     tidings = @pass_season(is_delegated: false)
     reports.push(screen.headlines(tidings.events) + tidings.account)
     if @reign.is_over() or season_of(@reign.copy_number) is :spring { break }
