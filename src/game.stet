@@ -91,12 +91,13 @@ fn after_enter(game: Game) -> Game? {
 fn Game.pass_seasons(edit self, seasons: Int, is_delegated: Bool) -> Text {
   // Just as many seasons pass as were asked for, unless the reign ends first.
   claim @reign.is_over() or @reign.copy_number == old @reign.copy_number + max(seasons, 0)
+
+  // This is the order that Enter gives.
   claim if seasons == 1 and not is_delegated { after_enter(old self) == self }
 
   var out = ""
   for passed in 0..seasons {
     invariant if passed == 0 { self == old self }
-    invariant if passed == 1 and not is_delegated { after_enter(old self) == self }
 
     // The Keeper has seen the first of these pages, and won't be shown the others.
     if passed > 0 { out += screen.fresh_smudges(@reign) }
@@ -148,8 +149,7 @@ fn Game.wait(edit self) -> Text {
   summary = screen.waited(reports.size, @reign.stores.minus(start.stores))
 
   // No word may turn without having been seen damaged. In a whole year, those that were smudged on
-  // the first skipped page have turned. Any later smudge is still on the page for the Keeper to
-  // see.
+  // the first skipped page have turned. Any later smudge is still on the spring's page.
   if @reign.copy_number - start.copy_number > damaged_copies { reports.insert(1, first_smudges) }
   reports.join("") + summary + "\n" + @view()
 }
