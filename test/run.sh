@@ -36,3 +36,15 @@ grep -qF 'Name a creed' out
 grep -qF "can't tell which word" out
 grep -qF "No clerk would take 'staff'" out
 grep -qF 'You vowed 70 seasons to the Wild' out
+
+# A huge 'wait' is refused, and a Keeper who only waits loses at the same copy as by pressing Enter.
+{
+  printf 'wait '
+  head -c 20000000 /dev/zero | tr '\0' x
+  echo
+  yes wait
+} | "$PROGRAM" --seed 1 > out
+grep -qF "Type 'wait' alone" out
+sed -n '/THE OFFICE HAS FALLEN/,$p' out > waited
+test -s waited
+yes '' | "$PROGRAM" --seed 1 | sed -n '/THE OFFICE HAS FALLEN/,$p' | cmp - waited
