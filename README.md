@@ -22,6 +22,12 @@ word in place of an error. `fix WORD` does whichever of them leaves the Founder'
 traces a sentence's effect to its words, `hint` asks your deputy, and `help` has the rest. A reign
 is played in one sitting, and nothing is saved.
 
+`wait` lets the seasons pass until spring brings more fluid. It gives only the headlines, any age
+that ends, and what you gained or lost. If a word is both smudged and turned while you wait, it
+shows you the smudge too.
+
+    You waited 3 seasons: food +12, loyalty -18.
+
 A warning's figures cover its own sentence. If the ruling creed will change within three copies, a
 portent says so:
 
@@ -81,9 +87,13 @@ that return, so they don't rule out a crash.
 - If you coax a word, do nothing more and the Office lasts, it turns in the third copy after, with
   the creed, the sentence and the figures that were worked out for its path. Which paths are listed,
   their order and their text are only tested.
-- Only `next`, `deputy`, `rescue`, `restore`, `fix`, `vow` and `coax` change the reign, and asking
-  for N seasons passes just N, unless the reign ends first. Reading your line as an order is only
-  tested.
+- Only `next`, `wait`, `deputy`, `rescue`, `restore`, `fix`, `vow` and `coax` change the reign, and
+  asking for N seasons passes just N, unless the reign ends first. Reading your line as an order is
+  only tested.
+- `wait` stops at the next spring's copy, and sooner only if the reign ends. It leaves the reign,
+  your vow and the chronicle just as pressing Enter once for each season obeyed would. The figures
+  worked out for its last line are that number of seasons, and exactly the change in each store.
+  The text of that line, and the rest of the report, are only tested.
 - Restoring a sacred error causes a revolt that costs 40 loyalty. No season and no other use of the
   brush causes one, and no other use of the brush touches the stores.
 - Nothing that you do changes which disasters come or when, or the copier's luck. If two Keepers of
@@ -114,6 +124,9 @@ that return, so they don't rule out a crash.
   turns, and the news names each change of ruler.
 - `fix` gives the same answer and the same game as `restore` on an error, and as `rescue` on a
   Founder's word. This is tested for every word, throughout two reigns.
+- The report of `wait` is the news that Enter would give, in order, less the scenes and the notice
+  of fluid, and with the smudges of just the words that would otherwise turn unseen. This is tested
+  throughout six reigns, and after generated orders.
 - `paths` has a row for just the coaxes that work, with the sentence and the figures of the warning
   that follows. This is tested for every word, throughout one reign.
 - All that the deputy is told can be read off the screen, apart from the age of a Founder's word,
