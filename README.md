@@ -39,15 +39,17 @@ look-alike. `paths WORD` and `paths CREED` list what you could coax, and what it
 
     Vow: the Wild has ruled 12 of 70 seasons, with 9 to spare.
 
-While the vow is in reach, your deputy won't work against it, even to save the Office. Every seed
-can be survived, but not every vow can be kept.
+While the vow is in reach, your deputy won't restore a word of its creed, or stop a word from
+joining it, even to save the Office. The deputy can still lose you the vow, as by rescuing a rival
+creed's word. Every seed can be survived, but not every vow can be kept.
 
 ## How sure we are
 
 **Proved**
 
-The proofs are about the reign itself, and stop short of the text on the screen. They cover calls
-that return, so they don't rule out a crash.
+The proofs are about the rules of the reign, and don't rule out a crash. For every order, these jobs
+are only tested: reading your line, finding the words that you named, handing the order to the right
+rule, and putting the answer on the screen.
 - Copying changes a word's meaning just when it has been through all three stages of damage, and
   only to the word that the damage was heading for. Damage advances one stage in each copy, and no
   season cleans it off. That damage always shows on the page is tested, for every word and stage.
@@ -60,14 +62,14 @@ that return, so they don't rule out a crash.
   the older words, and then to the creed listed first. Which creed a word belongs to is only tested.
 - If you do nothing and the Office lasts, each of the next three copies has a new ruler just when a
   portent says so, and it is the one foretold. No portent reaches beyond copy 100. The words that a
-  portent names, and its text on the screen, are only tested.
+  portent names are only tested.
 - The Office falls just when a store runs out. No copy is skipped, and a reign is survived only by
   obeying the hundredth with something left in every store.
 - You always hold from 0 to 6 dabs. A season adds 3, or 4 under the College, with the first copy of
   each new year, and otherwise leaves the bottle alone.
-- A rescue or a restoration succeeds just when the word needs it and you can pay, costs 1 dab or 2,
-  and touches no other word. One that is refused changes nothing. Finding the word that you named is
-  only tested.
+- A rescue needs only a damaged word and 1 dab. A restoration needs only an error and 2 dabs, and
+  `anyway` if the error is sacred. Each costs just that, and touches no other word. One that is
+  refused changes nothing.
 - A `fix` is carried out just when its word is an error or is damaged, you can pay, and you have
   confirmed any revolt. It costs 2 dabs for an error and 1 otherwise, and leaves the Founder's word,
   clean. One that is refused changes nothing.
@@ -75,10 +77,9 @@ that return, so they don't rule out a crash.
   else. Its count starts at 0, and goes up by one for just the seasons obeyed under its creed, even
   a fatal one. It is kept just when the count is at least 70 and the Office endured. It is too late
   just when the seasons left can't bring it to 70, and then it stays too late and is never kept.
-  The vow's line, and its words in the chronicle and the ending, are only tested.
 - While a vow is short of 70 and not too late, your deputy never advises restoring a word of its
   creed, or rescuing or restoring an outside word that is wearing toward it. That the advice is
-  otherwise the same is only tested.
+  otherwise the same, and that `deputy N` follows it, are only tested.
 - A coax succeeds just when the word is clean and not sacred, the other is a look-alike, it is no
   later than copy 97, your last coax wasn't in this age, and you have a dab. It costs that dab, and
   gives the word the first stage of damage. It changes no word's age, no other word, no store and
@@ -86,22 +87,22 @@ that return, so they don't rule out a crash.
   refusal gives, are only tested.
 - If you coax a word, do nothing more and the Office lasts, it turns in the third copy after, with
   the creed, the sentence and the figures that were worked out for its path. Which paths are listed,
-  their order and their text are only tested.
-- Only `next`, `wait`, `deputy`, `rescue`, `restore`, `fix`, `vow` and `coax` change the reign, and
-  asking for N seasons passes just N, unless the reign ends first. Reading your line as an order is
-  only tested.
+  and in what order, is only tested.
+- Only `next`, `wait`, `deputy`, `rescue`, `restore`, `fix`, `vow` and `coax` change the reign.
+- If you ask for N seasons and the reign is still going afterward, just N have passed. That it can't
+  run on past N to the reign's end is only tested.
 - `wait` stops at the next spring's copy, and sooner only if the reign ends. It leaves the reign,
   your vow and the chronicle just as pressing Enter once for each season obeyed would. The figures
   worked out for its last line are that number of seasons, and exactly the change in each store.
-  The text of that line, and the rest of the report, are only tested.
+  The rest of its report is only tested.
 - Restoring a sacred error causes a revolt that costs 40 loyalty. No season and no other use of the
   brush causes one, and no other use of the brush touches the stores.
-- Nothing that you do changes which disasters come or when, or the copier's luck. If two Keepers of
-  one reign have a word in the same state in some copy, they do in the next copy too, whatever else
-  differs. The game uses no clock and no chance but its seed.
-- Looking up to three copies ahead, as warnings and omens do, gives each word the meaning and the
-  age that it will really have if you do nothing, whatever is smudged meanwhile. The sentences and
-  the figures that the screen makes of that are only tested.
+- Nothing that you do changes which disasters come or when, or the copier's luck. What the copier
+  does to a word doesn't depend on the other words, your stores or your fluid. The game uses no
+  clock and no chance but its seed.
+- If you do nothing, the game foresees each word's meaning and age exactly, up to three copies
+  ahead, whatever is smudged meanwhile. The warnings and omens that it works out from those are only
+  tested.
 - Your deputy's hint depends only on the copy's number, the page, the stores, the fluid, your vow
   and the omens, which reach no more than three copies ahead. So it can't go by smudges that are yet
   to come.
