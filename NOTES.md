@@ -1,10 +1,7 @@
 # Notes
 
 ## Open questions
-- Is one "Smudged in copy N" line acceptable in the report of a `wait` from spring? The ticket drops
-  the routine notices, but a word that is smudged in summer has turned by the next spring's page, so
-  I would never see it damaged. That breaks rule 1, which the ticket doesn't name. So for now that
-  one line is kept, in just the waits in which such a word turns.
+None.
 
 ## Rules that must always hold
 1. A word never changes meaning unless I have seen it damaged first. My own restoration of a word
@@ -38,8 +35,9 @@ The game's `help` gives the prices and limits. These are the rest.
 - A reading's effect is its verb's own effect, plus its noun's worth times 2, 1 or -1, as the verb
   cherishes, uses or spurns it.
 - A warning's figures are what that turn will change in its sentence's effect, after any turn that
-  is due before it. They leave out what it does to creeds and disasters. Two words of a sentence
-  that turn at once share a row, and damage that is too late to turn by copy 100 has none.
+  is due before it. They cover only that sentence, and leave out what the turn does to creeds and
+  disasters. Two words of a sentence that turn at once share a row, and damage that is too late to
+  turn by copy 100 has none.
 - The first copy is the founding memo. The hundredth is obeyed for its season too, and can be fatal.
 - A sacred word can still wear into another, even the Founder's. That causes no revolt.
 - Restoring a sacred word has to be confirmed with `anyway`. The revolt can end the reign at once.
@@ -63,8 +61,8 @@ The game's `help` gives the prices and limits. These are the rest.
   the brush, and is refused if anything follows it.
 - Its report has the headlines of disasters, turned words, newly sacred words and changes of ruler,
   and any age that ends, in the words and the order of `next`. It has no scenes under the headlines,
-  and no notice of fluid. It has no smudges either, apart from summer's if it goes from one spring's
-  copy to the next, as those words have turned by then.
+  and no notice of fluid. It has no smudges either, except that a `wait` from one spring's copy to
+  the next keeps summer's "Smudged in copy N" line, as those words have turned by then.
 - The report's last line counts each season obeyed, even a fatal one, and gives what each store
   gained or lost after its limit. A fatal loss counts in full, below 0. A store that ends as it
   began is left out, and if all do it says "no change".
@@ -78,7 +76,8 @@ The game's `help` gives the prices and limits. These are the rest.
   Either ending says whether the vow was kept or broken.
 - While a vow has seasons to spare, even 0, the deputy and `hint` never restore a word of its creed,
   sacred or not, and neither rescue nor restore a word from outside it that is wearing toward it,
-  even to save the Office. They never vow or coax. My own brush isn't bound.
+  even in a fatal season. They may rescue a rival creed's word, even if that loses my vow. They
+  never vow or coax. My own brush isn't bound.
 - A coax gives a word the first stage of damage at once, toward any look-alike that the copier could
   choose, even the Founder's word. The word keeps its age, and is then like any other smudged word,
   so its turn is never a revolt. Rescuing it doesn't give the age's coax back.
