@@ -1253,3 +1253,15 @@ test "'wait' counts each of its seasons toward a vow" {
   var game = game_after(18, "deputy 30, vow revel")
   expect check_wait(game).contains("\nVow: the Revel has ruled 2 of 70 seasons, with 0 to spare.\n")
 }
+
+test "the deputy passes over an order that would make a safe season fatal" {
+  (seed, script, hint, painted) = each(
+    (590, "deputy 30, next 35", "restore feed", "feed"),
+    (2890, "deputy 11, next 37", "next", ""),
+    (3129, "deputy 10, next 28", "restore worms", "worms stars rock"),
+  )
+  var game = game_after(u64(seed), script)
+  expect hinted_order(edit game) == hint
+  expect words_after(game.answer("deputy 1"), "You paint out '").join(" ") == painted
+  expect not game.is_over()
+}
