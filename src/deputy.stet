@@ -58,6 +58,11 @@ pub fn advice(reign: Reign) -> Advice? {
   claim if result is some(given) { reign.refusal(given.remedy, given.place) is none }
   claim if result is some(given) { respects_vow(reign, given) }
 
+  // If the Office would get through this season, it still would after the order.
+  claim if reign.would_last_season() and result is some(given) {
+    reign.after_brush(given.remedy, given.place) is some(mended) and mended.would_last_season()
+  }
+
   best_order(reign.without_fate(), reign.omens())
 }
 
@@ -114,6 +119,9 @@ fn best_order(reign: Reign, omens: [Disaster]) -> Advice? {
 pub fn serve_season(edit reign: Reign) -> List<Event> {
   require not reign.is_over()
   claim reign.fate == old reign.fate
+
+  // The deputy never loses a season that pressing Enter would have got through.
+  claim if (old reign).would_last_season() { reign.outcome is not :fell(_) }
 
   // The deputy gets no rehearsal and no second try.
   claim Reign.pass_season.calls.size == 1

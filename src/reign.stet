@@ -181,6 +181,11 @@ pub fn Reign.forecast(self) -> Stores {
   ordinary_season(@memo).plus(loss)
 }
 
+// Whether the Office is standing, and still would be after obeying the page as it now is.
+pub fn Reign.would_last_season(self) -> Bool {
+  not @is_over() and @stores.plus(@forecast()).exhausted() is none
+}
+
 // The Office obeys this copy for a season. Then, if it still stands, the next copy is made.
 pub fn Reign.pass_season(edit self) -> List<Event> {
   require not @is_over()
@@ -196,6 +201,8 @@ pub fn Reign.pass_season(edit self) -> List<Event> {
     @stores.amount(store)
       == min((old @stores).amount(store) + (old self).forecast().amount(store), 150)
   }
+
+  claim (@outcome is not :fell(_)) == (old self).would_last_season()
 
   // No copy is skipped, and the reign is survived only by obeying the hundredth without a fall.
   claim @copy_number == old @copy_number + if @is_over() { 0 } else { 1 }
@@ -333,6 +340,15 @@ pub fn Reign.apply(edit self, remedy: Remedy, place: Place) -> List<Event> {
   }
 
   [stroke] + succession(before, @memo)
+}
+
+// The reign as this use of the brush would leave it, or none if it would be refused.
+pub fn Reign.after_brush(self, remedy: Remedy, place: Place) -> Reign? {
+  require not @is_over()
+
+  var trial = self
+  _ = trial.apply(remedy, place) catch _ { return none }
+  trial
 }
 
 pub fn Reign.make_vow(edit self, creed: Creed) -> Event {

@@ -2,7 +2,7 @@ import ./creed { creed_at }
 import ./deputy { Advice, advice }
 import ./ending { epilogue }
 import ./pages { with_errors }
-import ./playing { positions }
+import ./playing { left_alone, positions }
 import ./screen
 import ./word { Damage }
 
@@ -253,6 +253,41 @@ test "an error that is wearing toward a creed is spared only by a vow to it that
 
   vow: Vow? = each(none, Vow { creed: :faith }, Vow { creed: :wild, seasons: 70 })
   expect advice(Reign { ..reign, vow }) == Advice { remedy: :restore, place: jam }
+}
+
+// The reign with a full bottle, and with stores that this season would leave at these amounts.
+fn on_the_brink(reign: Reign, left: Stores) -> Reign {
+  held = left.minus(reign.forecast())
+  (food, money, loyalty) = (max(held.food, 1), max(held.money, 1), max(held.loyalty, 1))
+  Reign { ..reign, dabs: bottle_size, stores: Stores { food, money, loyalty } }
+}
+
+fn survives_enter(reign: Reign) -> Bool { left_alone(reign, 1).outcome is not :fell(_) }
+
+test "on the brink, no order of the deputy's makes a season fatal that was safe or was saved" {
+  set_time_limit(120s)
+  var orders_while_safe = 0, orders_since_saved = 0, orders_before_saving = 0
+  for position in positions(reigns: 1) {
+    for (food, money, loyalty) in [(1, 1, 1), (1, 1, 41), (-2, 1, 41), (1, -2, 1), (1, 1, -4)] {
+      var reign = on_the_brink(position, Stores { food, money, loyalty }), futile = 0
+      began_safe = survives_enter(reign)
+      while advice(reign) is some(given) {
+        was_safe = survives_enter(reign)
+        _ = reign.apply(given.remedy, given.place)
+        if was_safe {
+          expect survives_enter(reign)
+          if began_safe { orders_while_safe += 1 } else { orders_since_saved += 1 }
+        } else if not survives_enter(reign) {
+          futile += 1
+        }
+      }
+
+      if survives_enter(reign) { orders_before_saving += futile }
+    }
+  }
+
+  // The deputy still works in a safe season, and will take more than one order to save a fatal one.
+  expect orders_while_safe > 0 and orders_since_saved > 0 and orders_before_saving > 0
 }
 
 test "having coaxed in this age is given as the reason before having no fluid" {
