@@ -28,6 +28,7 @@ None.
     lasts, the word turns three copies later, just as `paths` said.
 15. `wait` leaves the reign, my vow and the chronicle just as pressing Enter that many times would.
 16. The figures that `wait` gives are exactly the change in my stores.
+17. My deputy never turns a season that the Office would survive into one in which it falls.
 
 ## Other rules that a player will notice
 The game's `help` gives the prices and limits. These are the rest.
@@ -57,6 +58,9 @@ The game's `help` gives the prices and limits. These are the rest.
   comes four times, and grows with the years. The page can ward one off, but never profit by it.
 - `next N` and `deputy N` don't stop for warnings. They print the new smudges of each page that they
   skip. The deputy will cause a revolt if it pays.
+- Whenever the Office would survive this season as the page stands, the deputy and `hint` pass over
+  any order after which it wouldn't, and take the best of the rest. That goes for each order in
+  turn, so a season that one order has saved stays saved. Nothing is promised of later seasons.
 - `wait` passes the seasons until the next spring's copy is made, or the reign ends. It never uses
   the brush, and is refused if anything follows it.
 - Its report has the headlines of disasters, turned words, newly sacred words and changes of ruler,

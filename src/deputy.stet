@@ -5,7 +5,7 @@ import random
 import ./creed { creed_at }
 import ./disaster { Disaster }
 import ./memo { Place, places }
-import ./reign { Event, Reign, Remedy, ordinary_season, season_of, store_limit }
+import ./reign { Event, Reign, Remedy, ordinary_season, season_effect, season_of, store_limit }
 import ./stores { Store }
 import ./word { Word, damaged_copies }
 
@@ -20,6 +20,41 @@ const worry_per_dab = 1500
 // This outweighs any worry about stores that are merely low.
 const fear_of_falling = 1_000_000
 
+fn omen_for(omens: [Disaster], copy_number: Int) -> Disaster? {
+  omens.first_where(omen => omen.copy_number == copy_number)
+}
+
+// Whether the Office would get through this season. The deputy has no fate to ask, and so goes by
+// the omens.
+fn looks_safe(reign: Reign, omens: [Disaster]) -> Bool {
+  change = season_effect(reign.memo, omen_for(omens, reign.copy_number))
+  not reign.is_over() and reign.stores.plus(change).exhausted() is none
+}
+
+// The omens tell the deputy all that the fate would about this season.
+proof fn looks_are_true(reign: Reign) {
+  claim looks_safe(reign.without_fate(), reign.omens()) == reign.would_last_season()
+
+  prove omen_for(reign.omens(), reign.copy_number) == reign.disaster_now()
+}
+
+// So an order that is tried out without the fate looks safe just if it is.
+proof fn order_is_as_it_looks(reign: Reign, given: Advice) {
+  require not reign.is_over()
+  claim looks_safe(reign.without_fate(), reign.omens()) == reign.would_last_season()
+  claim if reign.without_fate().after_brush(given.remedy, given.place) is some(trial) {
+    reign.after_brush(given.remedy, given.place) is some(mended)
+      and looks_safe(trial, reign.omens()) == mended.would_last_season()
+  }
+
+  looks_are_true(reign)
+  if reign.after_brush(given.remedy, given.place) is some(mended) {
+    looks_are_true(mended)
+    prove mended.omens() == reign.omens()
+    prove reign.without_fate().after_brush(given.remedy, given.place) == mended.without_fate()
+  }
+}
+
 // How bad things will look if nothing more is done. A shortfall counts as its square, so the deputy
 // will trade a store that is plentiful for one that is scarce.
 fn worry(reign: Reign, omens: [Disaster]) -> Int {
@@ -27,12 +62,7 @@ fn worry(reign: Reign, omens: [Disaster]) -> Int {
   foreseen = min(seasons_left, damaged_copies + 1)
   var stores = reign.stores, fear = 0
   for ahead in 0..foreseen {
-    page = reign.memo.ripened(ahead)
-    var change = ordinary_season(page)
-    for omen in omens {
-      if omen.copy_number == reign.copy_number + ahead { change = change.plus(omen.effect(page)) }
-    }
-
+    change = season_effect(reign.memo.ripened(ahead), omen_for(omens, reign.copy_number + ahead))
     stores = stores.plus(change).at_most(store_limit)
     if stores.exhausted() is not none { fear += fear_of_falling }
   }
@@ -63,7 +93,9 @@ pub fn advice(reign: Reign) -> Advice? {
     reign.after_brush(given.remedy, given.place) is some(mended) and mended.would_last_season()
   }
 
-  best_order(reign.without_fate(), reign.omens())
+  given = try best_order(reign.without_fate(), reign.omens())
+  proof order_is_as_it_looks(reign, given)
+  given
 }
 
 // While the vow can still be fulfilled, the word isn't restored if it is the creed's, and isn't
@@ -90,10 +122,14 @@ fn best_order(reign: Reign, omens: [Disaster]) -> Advice? {
   require not reign.is_over()
   claim if result is some(given) { reign.refusal(given.remedy, given.place) is none }
   claim if result is some(given) { respects_vow(reign, given) }
+  claim if looks_safe(reign, omens) and result is some(given) {
+    reign.after_brush(given.remedy, given.place) is some(mended) and looks_safe(mended, omens)
+  }
 
   // A rescue can wait until the last moment, unless the fluid is about to dry up in the bottle.
   has_spare_fluid = season_of(reign.copy_number) is :winter and reign.dabs > 3
   price = if has_spare_fluid { 1 } else { worry_per_dab }
+  is_safe = looks_safe(reign, omens)
   var best: Advice? = none, least_worry = worry(reign, omens)
   for place in places {
     for remedy in Remedy.all {
@@ -101,9 +137,8 @@ fn best_order(reign: Reign, omens: [Disaster]) -> Advice? {
       if can_wait and not has_spare_fluid { continue }
       if is_against_vow(reign, remedy, place) { continue }
 
-      var trial = reign
-      _ = trial.apply(remedy, place) catch _ { continue }
-      if trial.is_over() { continue }
+      trial = reign.after_brush(remedy, place) else continue
+      if trial.is_over() or (is_safe and not looks_safe(trial, omens)) { continue }
       total = worry(trial, omens) + remedy.dabs * price
       if total < least_worry {
         best = Advice { remedy, place }
@@ -128,6 +163,8 @@ pub fn serve_season(edit reign: Reign) -> List<Event> {
 
   var events = List<Event>()
   while advice(reign) is some(given) {
+    invariant if (old reign).would_last_season() { reign.would_last_season() }
+
     events += reign.apply(given.remedy, given.place) catch _ { panic("advice is never refused") }
   }
 

@@ -40,6 +40,8 @@ pub data Disaster { hazard: Hazard, year: Int, copy_number: Int }
 // The first year is spared, and each later one has a disaster. Every hazard comes once in each run
 // of six years, so no reign misses any.
 pub fn disaster_of_year(fate: u64, year: Int) -> Disaster? {
+  claim if result is some(due) { (year - 1) * 4 < due.copy_number <= year * 4 }
+
   if year < 2 { return none }
   (cycle, turn) = ((year - 2) / Hazard.all.size, (year - 2) % Hazard.all.size)
 

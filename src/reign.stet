@@ -131,6 +131,11 @@ pub fn ordinary_season(page: Memo) -> Stores {
   page.effect().plus(upkeep).plus(bounty)
 }
 
+// What a season under this page does to the stores, along with any disaster that strikes in it.
+pub fn season_effect(page: Memo, due: Disaster?) -> Stores {
+  ordinary_season(page).plus(due?.effect(page) else Stores {})
+}
+
 // The disasters that can be seen coming, soonest first, including any that strikes this season.
 pub fn Reign.omens(self) -> List<Disaster> {
   claim every omen in result {
@@ -177,13 +182,12 @@ pub fn Reign.forecast(self) -> Stores {
         }
   }
 
-  loss = @disaster_now().map(due => due.effect(@memo)) else Stores {}
-  ordinary_season(@memo).plus(loss)
+  season_effect(@memo, @disaster_now())
 }
 
 // Whether the Office is standing, and still would be after obeying the page as it now is.
-pub fn Reign.would_last_season(self) -> Bool {
-  not @is_over() and @stores.plus(@forecast()).exhausted() is none
+pub spec fn Reign.would_last_season(self) -> Bool {
+  not @is_over() and every store: Store { @stores.amount(store) + @forecast().amount(store) > 0 }
 }
 
 // The Office obeys this copy for a season. Then, if it still stands, the next copy is made.
