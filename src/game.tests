@@ -1265,3 +1265,17 @@ test "the deputy passes over an order that would make a safe season fatal" {
   expect words_after(game.answer("deputy 1"), "You paint out '").join(" ") == painted
   expect not game.is_over()
 }
+
+test "the warning of a revolt says so if the season would finish the Office, by any store" {
+  (seed, script, order, name, want) = each(
+    (8, "next 20", "fix herd", "herd", "loyalty"),
+    (19, "next 18", "restore wake", "wake", "money"),
+  )
+  var game = game_after(u64(seed), script)
+  expect game.answer(order).lines() == [
+    "'{name}' is sacred. To restore it means revolt: loyalty -40, and this season",
+    "would then end your reign. If you are sure, type 'restore {name} anyway'.",
+  ]
+  expect game.answer("{order} anyway").contains("REVOLT!") and not game.is_over()
+  expect game.answer(each("", "wait")).contains("THE OFFICE HAS FALLEN, for want of {want}.")
+}
