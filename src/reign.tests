@@ -290,6 +290,37 @@ test "on the brink, no order of the deputy's makes a season fatal that was safe 
   expect orders_while_safe > 0 and orders_since_saved > 0 and orders_before_saving > 0
 }
 
+test "a revolt's warning foretells the end just when confirming it and pressing Enter brings it" {
+  set_time_limit(120s)
+  var ends = Set<Outcome>(), saved = 0, lost_anyway = 0, in_last_season = Set<Bool>()
+  for position in positions(reigns: 2) {
+    for place in places.filter(each_place => position.memo.word(each_place).is_sacred()) {
+      for (food, money, loyalty) in [(1, 1, 41), (0, 9, 60), (9, 0, 60), (9, 9, 36)] {
+        reign = on_the_brink(position, Stores { food, money, loyalty })
+        var restored = copy reign
+        _ = restored.apply(:restore, place)
+        outcome = left_alone(restored, 1).outcome
+        is_fatal = outcome is :fell(_)
+
+        warning = screen.revolt_warning(reign, place).replace("\n", " ")
+        expect warning.contains("end your reign") == is_fatal
+        expect warning.contains("-40, which will end your reign. If") == restored.is_over()
+        expect warning.contains("-40, and this season would then end your reign. If")
+          == (is_fatal and not restored.is_over())
+
+        if restored.is_over() { continue }
+        ends.add(outcome)
+        if reign.copy_number == 100 { in_last_season.add(is_fatal) }
+        if survives_enter(reign) { continue }
+        if is_fatal { lost_anyway += 1 } else { saved += 1 }
+      }
+    }
+  }
+
+  // Each store has run out, and a season that was fatal already has been both saved and lost.
+  expect ends.size == 5 and saved > 0 and lost_anyway > 0 and in_last_season.size == 2
+}
+
 test "having coaxed in this age is given as the reason before having no fluid" {
   var reign = Reign { fate: 1, copy_number: 20, dabs: 0, last_coaxed: 11 }
   expect reign.coax(payee, 1) fails :already_coaxed

@@ -141,11 +141,20 @@ fn how_soon(copies: Int) -> Text {
   if copies == 1 { "next" } else { "in {copies}" }
 }
 
+// What a warning adds if the reign wouldn't outlast the revolt and its season.
+fn doom(reign: Reign, place: Place) -> Str {
+  require not reign.is_over() and reign.would_cause_revolt(:restore, place)
+  claim if reign.after_brush(:restore, place) is some(restored) {
+    result.is_empty() == restored.would_last_season()
+  }
+
+  if reign.stores.loyalty <= revolt_cost { ", which will end your reign" } else { "" }
+}
+
 pub fn revolt_warning(reign: Reign, place: Place) -> Text {
   name = reign.memo.spelling(place)
-  doom = if reign.stores.loyalty <= revolt_cost { ", which will end your reign" } else { "" }
   paragraph(
-    "'{name}' is sacred. To restore it means revolt: loyalty -{revolt_cost}{doom}. "
+    "'{name}' is sacred. To restore it means revolt: loyalty -{revolt_cost}{doom(reign, place)}. "
       + "If you are sure, type 'restore {name} anyway'."
   )
 }
