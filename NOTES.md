@@ -29,6 +29,8 @@ None.
 15. `wait` leaves the reign, my vow and the chronicle just as pressing Enter that many times would.
 16. The figures that `wait` gives are exactly the change in my stores.
 17. My deputy never turns a season that the Office would survive into one in which it falls.
+18. A revolt's warning says that it will end my reign just when confirming it, and then pressing
+    Enter, would leave the Office fallen.
 
 ## Other rules that a player will notice
 The game's `help` gives the prices and limits. These are the rest.
@@ -41,7 +43,10 @@ The game's `help` gives the prices and limits. These are the rest.
   turn by copy 100 has none.
 - The first copy is the founding memo. The hundredth is obeyed for its season too, and can be fatal.
 - A sacred word can still wear into another, even the Founder's. That causes no revolt.
-- Restoring a sacred word has to be confirmed with `anyway`. The revolt can end the reign at once.
+- Restoring a sacred word has to be confirmed with `anyway`. The revolt can end the reign at once,
+  and then the warning says "which will end your reign". If it leaves some loyalty, but obeying the
+  restored page would exhaust any store, it says "and this season would then end your reign", even
+  if the season was fatal already.
 - On an error, damaged or clean, `fix` is exactly `restore`, with its price, news, refusals and
   `anyway`, and never falls back on a rescue. On a Founder's word it is exactly `rescue`, and
   `anyway` makes no difference.

@@ -143,12 +143,14 @@ fn how_soon(copies: Int) -> Text {
 
 // What a warning adds if the reign wouldn't outlast the revolt and its season.
 fn doom(reign: Reign, place: Place) -> Str {
-  require not reign.is_over() and reign.would_cause_revolt(:restore, place)
   claim if reign.after_brush(:restore, place) is some(restored) {
     result.is_empty() == restored.would_last_season()
   }
 
-  if reign.stores.loyalty <= revolt_cost { ", which will end your reign" } else { "" }
+  var trial = reign.after_brush(:restore, place) else panic("a refusal comes before any warning")
+  if trial.is_over() { return ", which will end your reign" }
+  _ = trial.pass_season()
+  if trial.outcome is :fell(_) { ", and this season would then end your reign" } else { "" }
 }
 
 pub fn revolt_warning(reign: Reign, place: Place) -> Text {
