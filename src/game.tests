@@ -1279,3 +1279,17 @@ test "the warning of a revolt says so if the season would finish the Office, by 
   expect game.answer("{order} anyway").contains("REVOLT!") and not game.is_over()
   expect game.answer(each("", "wait")).contains("THE OFFICE HAS FALLEN, for want of {want}.")
 }
+
+// What an age says of its ruler, as in "the Wild" or "no creed", if it says anything.
+fn credited(account: Str) -> Text? {
+  text = account.replace("\n  |", "")
+  if text.contains("And no creed had the mastery,") { return "no creed" }
+  Creed.all.first_where(creed => text.contains("And {creed.title} had dominion,"))?.title
+}
+
+// The Revel comes to rule with copy 41, and falls with copy 51.
+test "an age is credited to the creed that ruled it, and not to the ruler of the next copy" {
+  game = game_after(77, "deputy 60")
+  expect game.chronicle.ages[3..].map(age => credited(age.account))
+    == [none, some("the Revel"), some("no creed")]
+}
