@@ -460,9 +460,9 @@ fn words_after(shown: Str, opening: Str) -> List<Text> {
   shown.lines().filter_map(line => line.strip_prefix(opening).map(rest => "{rest.cut('\'').0}"))
 }
 
-test "each age records its disasters, sacred words, revolts and new ruler, and no others" {
+test "each age records its disasters, sacred words and revolts, and no others" {
   set_time_limit(120s)
-  var game = Game(u64(each(0..6))), last_ruler: Creed? = none
+  var game = Game(u64(each(0..6)))
   order = each("deputy 10", "next 10")
   while not game.is_over() {
     first = game.reign.copy_number
@@ -484,12 +484,6 @@ test "each age records its disasters, sacred words, revolts and new ruler, and n
     expect defiled.is_empty() or account.contains("laid the brush upon {listed(defiled)},")
     expect account.contains("brush lay dry")
       == not (news.contains("You touch up") or news.contains("You paint out"))
-
-    ruler = ruling_creed(game.reign.memo)
-    crowned = Creed.all.filter(creed => account.contains("And {creed.title} had dominion"))
-    expect crowned == Creed.all.filter(creed => ruler == creed and last_ruler != creed)
-    expect account.contains("no creed had the mastery") == (ruler is none and ruler != last_ruler)
-    last_ruler = ruler
   }
 }
 
@@ -1280,16 +1274,94 @@ test "the warning of a revolt says so if the season would finish the Office, by 
   expect game.answer(each("", "wait")).contains("THE OFFICE HAS FALLEN, for want of {want}.")
 }
 
-// What an age says of its ruler, as in "the Wild" or "no creed", if it says anything.
-fn credited(account: Str) -> Text? {
+// Whom an age names as its ruler, such as "the Wild" or "no creed". It is empty if it names nobody.
+fn credited(account: Str) -> Text {
   text = account.replace("\n  |", "")
-  if text.contains("And no creed had the mastery,") { return "no creed" }
-  Creed.all.first_where(creed => text.contains("And {creed.title} had dominion,"))?.title
+  crowned = Creed.all.filter(creed => text.contains("And {creed.title} had dominion,"))
+  vacancy = if text.contains("And no creed had the mastery,") { "no creed" } else { "" }
+  crowned.map(creed => "{creed.title}").join(", ") + vacancy
 }
 
 // The Revel comes to rule with copy 41, and falls with copy 51.
 test "an age is credited to the creed that ruled it, and not to the ruler of the next copy" {
   game = game_after(77, "deputy 60")
-  expect game.chronicle.ages[3..].map(age => credited(age.account))
-    == [none, some("the Revel"), some("no creed")]
+  expect game.chronicle.ages[3..].map(age => credited(age.account)) == ["", "the Revel", "no creed"]
+}
+
+// A game, with the ruler that the ledger showed in each season that has been obeyed.
+data Watched { game: Game, rulers: List<Text> = [] }
+
+fn Watched.press_enter(edit self) {
+  @rulers.push(ledger_ruler(@game.answer("memo")) else "no creed")
+  _ = @game.answer("")
+}
+
+// The rest of the reign under a Keeper who does nothing, or nothing but restore sacred words.
+fn Watched.misruled(self, is_iconoclast: Bool) -> Watched {
+  var rest = self
+  while not rest.game.is_over() {
+    page = rest.game.reign.memo
+    idol = memo.places.first_where(place => page.word(place).is_sacred())
+    if is_iconoclast and rest.game.reign.dabs >= 2 and idol is some(place) {
+      _ = rest.game.answer("restore {page.spelling(place)} anyway")
+    } else {
+      rest.press_enter()
+    }
+  }
+
+  rest
+}
+
+// Holds each age against the ledgers of its seasons, and notes the odd kinds of age that it meets.
+fn Watched.check_dominions(self, edit met: Set<Text>) {
+  var last = "no creed"
+  for index, age in @game.chronicle.ages {
+    seasons = @rulers[index * 10..].first_items(10)
+    if seasons.is_empty() {
+      expect credited(age.account) == ""
+      if last != "no creed" { met.add("no season") }
+      continue
+    }
+
+    tallies = seasons.map(ruler => seasons.count(other => other == ruler))
+    latest = tallies.find_last_where(tally => tallies.max() == tally) else panic("no tally")
+    winner = seasons[latest]
+    expect credited(age.account) == if winner == last { "" } else { winner }
+    last = winner
+
+    if tallies.count(tally => tally == tallies[latest]) > tallies[latest] { met.add("a tie") }
+    if winner != seasons[seasons.size - 1] { met.add("an ousted winner") }
+    if tallies[latest] * 2 < seasons.size { met.add("a minority") }
+  }
+}
+
+test "an age belongs to whoever ruled the most of its ledgers, or the latest of those who tie" {
+  set_time_limit(120s)
+  var met = Set<Text>()
+  for seed in 0..12 {
+    var watched = Watched { game: Game(u64(seed)) }, delegated = copy watched.game
+    while not watched.game.is_over() {
+      if watched.rulers.size % 10 == 0 {
+        for is_iconoclast in [false, true] {
+          watched.misruled(is_iconoclast).check_dominions(edit met)
+        }
+      }
+
+      loop {
+        order = hinted_order(edit watched.game)
+        if order == "next" { break }
+        _ = watched.game.answer(order)
+      }
+
+      watched.press_enter()
+    }
+
+    watched.check_dominions(edit met)
+
+    // Under 'deputy N' too, what counts is the page as the brush leaves it.
+    _ = delegated.answer("deputy 100")
+    expect delegated.chronicle == watched.game.chronicle
+  }
+
+  expect met == Set.of(["no season", "a tie", "an ousted winner", "a minority"])
 }
