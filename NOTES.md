@@ -31,6 +31,7 @@ None.
 17. My deputy never turns a season that the Office would survive into one in which it falls.
 18. A revolt's warning says that it will end my reign just when confirming it, and then pressing
     Enter, would leave the Office fallen.
+19. The chronicle never credits an age to a creed that ruled fewer of its seasons than another did.
 
 ## Other rules that a player will notice
 The game's `help` gives the prices and limits. These are the rest.
@@ -76,6 +77,10 @@ The game's `help` gives the prices and limits. These are the rest.
   gained or lost after its limit. A fatal loss counts in full, below 0. A store that ends as it
   began is left out, and if all do it says "no change".
 - An age is ten seasons. A fall ends the age early, and sets the last copy beside the first.
+- An age belongs to whoever ruled the most of its seasons, counted as a vow counts them. Having no
+  ruler competes like a creed, and a tie goes to whichever of those tied ruled latest. The chronicle
+  says so only when this differs from the age before, starting from no ruler, and never of an age
+  in which no season was obeyed. The ending goes by the last page.
 - A vow is free, and never touches the stores. It can be made once a reign, up to copy 31, and a
   second one is refused as a second even after that. No seed is promised to let a vow be kept.
 - A vow counts each season obeyed under its creed, from the season in which it is made, even a fatal

@@ -1,5 +1,5 @@
 // The solemn record of a reign, written an age at a time.
-import ./creed { Creed, ruling_creed }
+import ./creed { Creed }
 import ./disaster { Disaster, Hazard }
 import ./memo { Memo, Place }
 import ./prose { listed, paragraph }
@@ -41,6 +41,13 @@ pub fn Chronicle.witness(edit self, event: Event) { @events.push(event) }
 pub fn Chronicle.close_age(edit self, reign: Reign) -> Text {
   require @ages.size < Era.all.size
 
+  // An age is never credited to a creed, or to none, if another ruled more of its seasons.
+  claim every accession(credited) returned _ {
+    every rival: Creed? {
+      seasons_ruled(old @events, rival) <= seasons_ruled(old @events, credited)
+    }
+  }
+
   era = Era.all[@ages.size]
   errors = notable_errors(@events, reign.memo)
   namesake = errors.first_where(place => {
@@ -55,7 +62,8 @@ pub fn Chronicle.close_age(edit self, reign: Reign) -> Text {
   lines.append(@quote(candidates.map(place => reign.memo.reading(place.department))))
   lines.append(history(@events))
 
-  ruler = ruling_creed(reign.memo)
+  rulers = rulers_obeyed(@events)
+  ruler = if rulers.is_empty() { @ruler } else { dominant(rulers) }
   if ruler != @ruler { lines.push(accession(ruler)) }
   @ruler = ruler
 
@@ -68,6 +76,51 @@ pub fn Chronicle.close_age(edit self, reign: Reign) -> Text {
   @ages.push(Age { name, account })
   @events.clear()
   account
+}
+
+spec fn seasons_ruled(events: [Event], ruler: Creed?) -> Int {
+  events.count(event => event == :obeyed(ruler))
+}
+
+// The ruler of each season, in order.
+fn rulers_obeyed(events: [Event]) -> List<Creed?> {
+  claim every ruler: Creed? { tally(result, ruler) == seasons_ruled(events, ruler) }
+
+  var rulers = List<Creed?>()
+  for event in events {
+    if event is :obeyed(ruler) { rulers.push(ruler) }
+  }
+
+  rulers
+}
+
+fn tally(rulers: [Creed?], ruler: Creed?) -> Int { rulers.count(other => other == ruler) }
+
+// Whoever ruled the most of these seasons, or the latest of those who tie. Having no ruler competes
+// like a creed.
+fn dominant(rulers: [Creed?]) -> Creed? {
+  require not rulers.is_empty()
+  claim every rival: Creed? { tally(rulers, rival) <= tally(rulers, result) }
+  claim any latest in 0..rulers.size {
+    rulers[latest] == result and every later in latest + 1..rulers.size {
+      tally(rulers, rulers[later]) < tally(rulers, result)
+    }
+  }
+
+  var best = 0
+  for season, ruler in rulers {
+    invariant every other in 0..season {
+      tally(rulers, rulers[other]) <= tally(rulers, rulers[best])
+    }
+
+    invariant every later in best + 1..season {
+      tally(rulers, rulers[later]) < tally(rulers, rulers[best])
+    }
+
+    if tally(rulers, ruler) >= tally(rulers, rulers[best]) { best = season }
+  }
+
+  rulers[best]
 }
 
 // The errors of this age that still stand: those that became sacred, and then the newest.
@@ -136,7 +189,7 @@ fn history(events: [Event]) -> List<Text> {
       :hallowed(change) => holy.push(change.was.upper_ascii())
       :revolt(change) => defiled.push(change.was.upper_ascii())
       :rescued(_) | :restored(_) | :coaxed(_) => strokes += 1
-      :misread(_) | :new_ruler(_) | :fluid_issued | :vowed(_) => {}
+      :obeyed(_) | :misread(_) | :new_ruler(_) | :fluid_issued | :vowed(_) => {}
     }
   }
 

@@ -43,3 +43,10 @@ test "an age is remembered for its leanest store if that is below 40, or else fo
   expect fortunes(Stores { food: 150, money: 39, loyalty: 38 }).contains("the people muttered")
   expect fortunes(Stores { food: 150, money: 40, loyalty: 60 }).contains("its lunches")
 }
+
+test "a tie goes to whichever of those tied ruled latest, even if that is no creed" {
+  expect dominant([:wild, :faith, :faith, :wild]) == :wild
+  expect dominant([:wild, :wild, :faith, :faith, :revel]) == :faith
+  expect dominant([:wild, none]) is none
+  expect dominant([none, none, :wild]) is none
+}

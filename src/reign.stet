@@ -54,6 +54,7 @@ pub data Coaxing { was: Text, toward: Text, printed: Text }
 pub data Portent { incoming: Creed?, outgoing: Creed?, lost: List<Place> }
 
 pub type Event =
+  | obeyed(ruler: Creed?)  // The Office has lived by the page for a season, fatal or not.
   | misread(Change)
   | rescued(Change)
   | restored(Change)
@@ -230,9 +231,14 @@ pub fn Reign.pass_season(edit self) -> List<Event> {
     @vow is none
   }
 
-  var events = List<Event>()
+  // The chronicle is told of the season once, and of that same ruler.
+  claim result.first() == :obeyed(ruling_creed(old @memo))
+  claim every index in 1..result.size { result[index] is not :obeyed(_) }
+
+  ruler = ruling_creed(@memo)
+  var events: List<Event> = [:obeyed(ruler)]
   if @disaster_now() is some(due) { events.push(:struck(due, due.cost(@memo))) }
-  if edit @vow is some(vow) and ruling_creed(@memo) == vow.creed { vow.seasons += 1 }
+  if edit @vow is some(vow) and ruler == vow.creed { vow.seasons += 1 }
   @stores = @stores.plus(@forecast()).at_most(store_limit)
   if @stores.exhausted() is some(store) {
     @outcome = :fell(store)
@@ -258,7 +264,7 @@ pub fn Reign.pass_season(edit self) -> List<Event> {
 }
 
 fn page_events(before: Memo, after: Memo) -> List<Event> {
-  claim every event in result { event is not :revolt(_) }
+  claim every event in result { event is not :revolt(_) | :obeyed(_) }
 
   var events = List<Event>()
   for place in places {

@@ -308,6 +308,7 @@ pub fn creeds(reign: Reign) -> Text {
 }
 
 pub fn news(event: Event) -> Text {
+  if event is :obeyed(_) { return "" }
   story = match event {
     :misread(change) | :restored(change) => paragraph(scene(change.reading), "    ")
     else => ""
@@ -331,6 +332,7 @@ pub fn waited(seasons: Int, change: Stores) -> Text {
 
 fn headline(event: Event) -> Text {
   match event {
+    :obeyed(_) => panic("only the chronicle hears of an obeyed season")
     :misread(change) => "'{change.was}' has turned: \"{change.reading.sentence()}\""
     :rescued(change) => "You touch up '{change.was}': \"{change.reading.sentence()}\""
     :restored(change) => "You paint out '{change.was}': \"{change.reading.sentence()}\""
