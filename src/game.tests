@@ -1365,3 +1365,10 @@ test "an age belongs to whoever ruled the most of its ledgers, or the latest of 
 
   expect met == Set.of(["no season", "a tie", "an ousted winner", "a minority"])
 }
+
+test "the chronicle doesn't make light of the disaster that ended the reign" {
+  shown = transcript(31, "deputy 1, next 30").replace("\n  |", "")
+  expect shown.contains("The schism came, and cost 16 loyalty.")
+  expect shown.contains("THE OFFICE HAS FALLEN, for want of loyalty.")
+  expect shown.contains("In year 6 came the schism, and the East Wing cursed the West Wing,")
+}
