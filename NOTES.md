@@ -81,6 +81,8 @@ The game's `help` gives the prices and limits. These are the rest.
   ruler competes like a creed, and a tie goes to whichever of those tied ruled latest. The chronicle
   says so only when this differs from the age before, starting from no ruler, and never of an age
   in which no season was obeyed. The ending goes by the last page.
+- The chronicle gives a disaster its heavy wording if it cost 20 or more, or if it cost anything and
+  the store that it strikes ran out in that same season, whichever store the ending names.
 - A vow is free, and never touches the stores. It can be made once a reign, up to copy 31, and a
   second one is refused as a second even after that. No seed is promised to let a vow be kept.
 - A vow counts each season obeyed under its creed, from the season in which it is made, even a fatal

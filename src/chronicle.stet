@@ -60,7 +60,7 @@ pub fn Chronicle.close_age(edit self, reign: Reign) -> Text {
   lines.append(designs(@events))
   candidates = if namesake is some(place) { [place] + errors } else { errors }
   lines.append(@quote(candidates.map(place => reign.memo.reading(place.department))))
-  lines.append(history(@events))
+  lines.append(history(@events, reign))
 
   rulers = rulers_obeyed(@events)
   ruler = if rulers.is_empty() { @ruler } else { dominant(rulers) }
@@ -181,11 +181,11 @@ fn designs(events: [Event]) -> List<Text> {
   lines
 }
 
-fn history(events: [Event]) -> List<Text> {
+fn history(events: [Event], reign: Reign) -> List<Text> {
   var lines = List<Text>(), holy = List<Text>(), defiled = List<Text>(), strokes = 0
   for event in events {
     match event {
-      :struck(due, cost) => lines.push(calamity(due, cost))
+      :struck(due, cost) => lines.push(calamity(due, cost, reign))
       :hallowed(change) => holy.push(change.was.upper_ascii())
       :revolt(change) => defiled.push(change.was.upper_ascii())
       :rescued(_) | :restored(_) | :coaxed(_) => strokes += 1
@@ -205,7 +205,7 @@ fn history(events: [Event]) -> List<Text> {
   lines
 }
 
-// The chronicle counts a disaster as heavy if it costs this much.
+// The chronicle counts a disaster as heavy if it costs this much, even if the Office can bear it.
 const heavy_loss = 20
 
 table aftermath(hazard: Hazard, is_heavy: Bool) -> Str {
@@ -223,8 +223,12 @@ table aftermath(hazard: Hazard, is_heavy: Bool) -> Str {
   :cold     | true  => "and all came in regardless, and none forgave it"
 }
 
-fn calamity(due: Disaster, cost: Int) -> Text {
-  "In year {due.year} came {due.hazard.title}, {aftermath(due.hazard, cost >= heavy_loss)}."
+// `reign` is as it stands at the end of the age. No copy follows a fatal season, so the reign is
+// still at the disaster's copy if it ended there.
+fn calamity(due: Disaster, cost: Int, reign: Reign) -> Text {
+  ran_out = reign.copy_number == due.copy_number and reign.stores.amount(due.hazard.store) <= 0
+  is_heavy = cost >= heavy_loss or (cost > 0 and ran_out)
+  "In year {due.year} came {due.hazard.title}, {aftermath(due.hazard, is_heavy)}."
 }
 
 table accession(ruler: Creed?) -> Str {
