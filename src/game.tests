@@ -1372,3 +1372,13 @@ test "the chronicle doesn't make light of the disaster that ended the reign" {
   expect shown.contains("THE OFFICE HAS FALLEN, for want of loyalty.")
   expect shown.contains("In year 6 came the schism, and the East Wing cursed the West Wing,")
 }
+
+test "when both words of a sentence turn at once, its scene is told once, under the second" {
+  expect transcript(0, "next 8").contains("""
+    'store' has turned: "Stone the brain for winter."
+    'grain' has turned: "Stone the brain for winter."
+        Thinking was driven out with rocks. Meetings became much shorter.
+    'bake' has turned: "Stake the bread at dawn."
+        Loaves were impaled along the walls as a warning to other loaves.
+    """)
+}
