@@ -5,6 +5,7 @@ import ./ending
 import ./memo
 import ./playing { figures, left_alone, positions }
 import ./prose { listed }
+import ./scenes { scene }
 import ./stores { Stores }
 import ./vocabulary { Department, Sense }
 import ./word { Word }
@@ -1381,4 +1382,49 @@ test "when both words of a sentence turn at once, its scene is told once, under 
     'bake' has turned: "Stake the bread at dawn."
         Loaves were impaled along the walls as a warning to other loaves.
     """)
+}
+
+// The headlines of turned words and the scenes in these lines of news.
+fn turns_and_scenes(news: [Text]) -> Text {
+  news
+    .filter(line => line.contains("' has turned: ") or line.starts_with("    "))
+    .map(line => "{line}\n")
+    .join("")
+}
+
+test "each sentence that turns or is restored has its scene once, after its headlines" {
+  set_time_limit(120s)
+  var double_turns = 0, restored_and_turned = 0
+  for reign in positions(reigns: 6) {
+    for is_delegated in [false, true] {
+      var game = game_at(reign), by_hand = game_at(reign), expected = ""
+      while is_delegated {
+        order = hinted_order(edit by_hand)
+        if order == "next" { break }
+        expected += turns_and_scenes(by_hand.answer(order).lines().map(line => "{line}"))
+      }
+
+      news = news_lines(game.answer(if is_delegated { "deputy" } else { "" }))
+      (was, now) = (by_hand.reign.memo, game.reign.memo)
+      for department in Department.all {
+        reading = now.reading(department)
+        turned = memo.places.filter(place => {
+          place.department == department and now.spelling(place) != was.spelling(place)
+        })
+
+        for place in turned {
+          expected += "'{was.spelling(place)}' has turned: \"{reading.sentence()}\"\n"
+        }
+
+        if turned.is_empty() { continue }
+        expected += paragraph(scene(reading), "    ")
+        if turned.size == 2 { double_turns += 1 }
+        if was.reading(department) != reign.memo.reading(department) { restored_and_turned += 1 }
+      }
+
+      expect turns_and_scenes(news) == expected
+    }
+  }
+
+  expect double_turns > 0 and restored_and_turned > 0
 }
