@@ -42,6 +42,8 @@ The game's `help` gives the prices and limits. These are the rest.
   is due before it. They cover only that sentence, and leave out what the turn does to creeds and
   disasters. Two words of a sentence that turn at once share a row, and damage that is too late to
   turn by copy 100 has none.
+- When both words of a sentence turn at once, the news has both headlines, and tells the scene once,
+  under the second.
 - The first copy is the founding memo. The hundredth is obeyed for its season too, and can be fatal.
 - A sacred word can still wear into another, even the Founder's. That causes no revolt.
 - Restoring a sacred word has to be confirmed with `anyway`. The revolt can end the reign at once,

@@ -103,7 +103,7 @@ fn Game.pass_seasons(edit self, seasons: Int, is_delegated: Bool) -> Text {
     if passed > 0 { out += screen.fresh_smudges(@reign) }
 
     tidings = @pass_season(is_delegated)
-    out += tidings.events.map(event => screen.news(event)).join("") + tidings.account
+    out += screen.news(tidings.events) + tidings.account
     if @reign.is_over() { break }
   }
 
@@ -210,7 +210,7 @@ fn Game.coax(edit self, name: Str, other: Str) -> Text {
 
 fn Game.announce(edit self, events: [Event]) -> Text {
   for event in events { @chronicle.witness(event) }
-  events.map(event => screen.news(event)).join("")
+  screen.news(events)
 }
 
 fn Game.close_age(edit self) -> Text { "\n{@chronicle.close_age(@reign)}\n" }

@@ -307,14 +307,23 @@ pub fn creeds(reign: Reign) -> Text {
   out
 }
 
-pub fn news(event: Event) -> Text {
-  if event is :obeyed(_) { return "" }
-  story = match event {
-    :misread(change) | :restored(change) => paragraph(scene(change.reading), "    ")
-    else => ""
+// The news of one season, or of one order.
+pub fn news(events: [Event]) -> Text {
+  var out = ""
+  for index, event in events {
+    if event is :obeyed(_) { continue }
+    out += paragraph(headline(event))
+
+    // Two words of a sentence that turn at once share a scene, which goes under the second.
+    (:misread(change) | :restored(change)) = event else continue
+    is_shared = events[index + 1..].any(later => {
+      later is :misread(other) and other.reading == change.reading
+    })
+
+    if not is_shared { out += paragraph(scene(change.reading), "    ") }
   }
 
-  paragraph(headline(event)) + story
+  out
 }
 
 // The news in brief, without the scenes or the routine notices.
