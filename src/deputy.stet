@@ -31,30 +31,6 @@ fn looks_safe(reign: Reign, omens: [Disaster]) -> Bool {
   not reign.is_over() and reign.stores.plus(change).exhausted() is none
 }
 
-// The omens tell the deputy all that the fate would about this season.
-proof fn looks_are_true(reign: Reign) {
-  claim looks_safe(reign.without_fate(), reign.omens()) == reign.would_last_season()
-
-  prove omen_for(reign.omens(), reign.copy_number) == reign.disaster_now()
-}
-
-// So an order that is tried out without the fate looks safe just if it is.
-proof fn order_is_as_it_looks(reign: Reign, given: Advice) {
-  require not reign.is_over()
-  claim looks_safe(reign.without_fate(), reign.omens()) == reign.would_last_season()
-  claim if reign.without_fate().after_brush(given.remedy, given.place) is some(trial) {
-    reign.after_brush(given.remedy, given.place) is some(mended)
-      and looks_safe(trial, reign.omens()) == mended.would_last_season()
-  }
-
-  looks_are_true(reign)
-  if reign.after_brush(given.remedy, given.place) is some(mended) {
-    looks_are_true(mended)
-    prove mended.omens() == reign.omens()
-    prove reign.without_fate().after_brush(given.remedy, given.place) == mended.without_fate()
-  }
-}
-
 // How bad things will look if nothing more is done. A shortfall counts as its square, so the deputy
 // will trade a store that is plentiful for one that is scarce.
 fn worry(reign: Reign, omens: [Disaster]) -> Int {
@@ -116,6 +92,31 @@ pub proof fn advice_ignores_fate(one: Reign, other: Reign) {
   require one.stores == other.stores and one.dabs == other.dabs and one.vow == other.vow
   require one.omens() == other.omens()
   claim advice(one) == advice(other)
+}
+
+// The omens tell the deputy all that the fate would about this season.
+proof fn looks_are_true(reign: Reign) {
+  claim looks_safe(reign.without_fate(), reign.omens()) == reign.would_last_season()
+
+  prove omen_for(reign.omens(), reign.copy_number) == reign.disaster_now()
+}
+
+// So an order that is tried out without the fate looks safe just if it is.
+proof fn order_is_as_it_looks(reign: Reign, given: Advice) {
+  require not reign.is_over()
+  claim looks_safe(reign.without_fate(), reign.omens()) == reign.would_last_season()
+  claim if reign.without_fate().after_brush(given.remedy, given.place) is some(trial) {
+    reign.after_brush(given.remedy, given.place) is some(mended)
+      and looks_safe(trial, reign.omens()) == mended.would_last_season()
+  }
+
+  looks_are_true(reign)
+  if reign.after_brush(given.remedy, given.place) is some(mended) {
+    // The same goes for the mended reign, whose omens the brush hasn't changed.
+    looks_are_true(mended)
+    prove mended.omens() == reign.omens()
+    prove reign.without_fate().after_brush(given.remedy, given.place) == mended.without_fate()
+  }
 }
 
 fn best_order(reign: Reign, omens: [Disaster]) -> Advice? {
