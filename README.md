@@ -33,6 +33,10 @@ portent says so:
 
     Portent: no creed will rule (next). The Market loses donors.
 
+Your deputy never gives an order that would make this season fatal if it isn't already, but promises
+nothing of later ones. Before you restore a sacred word, you are told if the revolt, or obeying
+the restored page this season, would end your reign.
+
 For a harder reign, `vow CREED` by copy 31 that one creed will rule for 70 seasons, and then endure.
 Once in each age of ten copies, `coax WORD to OTHER` spends a dab to smudge a word toward a
 look-alike. `paths WORD` and `paths CREED` list what you could coax, and what it would change.
@@ -80,6 +84,9 @@ rule, and putting the answer on the screen.
 - While a vow is short of 70 and not too late, your deputy never advises restoring a word of its
   creed, or rescuing or restoring an outside word that is wearing toward it. That the advice is
   otherwise the same, and that `deputy N` follows it, are only tested.
+- If the Office would survive this season as the page stands, it still would after any order that
+  your deputy advises, and it does survive a season that your deputy serves. That the deputy still
+  takes the best of the other orders is only tested, on a few examples.
 - A coax succeeds just when the word is clean and not sacred, the other is a look-alike, it is no
   later than copy 97, your last coax wasn't in this age, and you have a dab. It costs that dab, and
   gives the word the first stage of damage. It changes no word's age, no other word, no store and
@@ -97,6 +104,12 @@ rule, and putting the answer on the screen.
   The rest of its report is only tested.
 - Restoring a sacred error causes a revolt that costs 40 loyalty. No season and no other use of the
   brush causes one, and no other use of the brush touches the stores.
+- The warning of a revolt has a clause about the end of your reign just when confirming it, and then
+  pressing Enter, would leave the Office fallen. Which of its two wordings you get is only tested.
+- Each season reports the ruler of the page that was obeyed, just once, even if it is fatal. Of the
+  seasons reported in an age, the ruler that the chronicle names has as many as any other, counting
+  no ruler as one, and a tie is settled for the latest. Handing each season to the right age, and
+  when the sentence is left out, are only tested.
 - Nothing that you do changes which disasters come or when, or the copier's luck. What the copier
   does to a word doesn't depend on the other words, your stores or your fluid. The game uses no
   clock and no chance but its seed.
@@ -123,6 +136,11 @@ rule, and putting the answer on the screen.
 - A warning's figures are just what rescuing its words prevents, and an omen's causes add up to its
   total. Whatever orders you give, even ones that skip copies, a word's damage is printed before it
   turns, and the news names each change of ruler.
+- A sentence that turns has its scene told once, under its last headline. This is tested throughout
+  six reigns.
+- The chronicle words a disaster as heavy just if it cost 20 or more, or cost anything in a season
+  in which its store ran out. This is tested for every disaster of six reigns, with the stores on
+  the brink.
 - `fix` gives the same answer and the same game as `restore` on an error, and as `rescue` on a
   Founder's word. This is tested for every word, throughout two reigns.
 - The report of `wait` is the news that Enter would give, in order, less the scenes and the notice
@@ -133,5 +151,5 @@ rule, and putting the answer on the screen.
 - All that the deputy is told can be read off the screen, apart from the age of a Founder's word,
   which you could count.
 - How often words are smudged, and that the whole program repeats a reign from its seed and orders.
-- Disasters, creeds, the chronicle and the ending, and that different reigns found different
-  civilizations.
+- Disasters, creeds, the rest of the chronicle and the ending, and that different reigns found
+  different civilizations.
