@@ -15,23 +15,34 @@ None.
    Cleaning a sacred word offends nobody.
 7. The same seed and the same orders give the same reign. The seed fixes the disasters and the
    copier's luck, whatever I do.
-8. If I do nothing and the Office lasts, every warning and omen comes true, at the figure it gave.
+8. If I do nothing and the Office lasts, every warning and omen comes true, at the figure it gave,
+   and the ruling creed changes just when the portents said, and to whom they said.
 9. The Office falls just when a store runs out, and endures only by obeying the hundredth copy.
 10. My deputy knows only what the screen can show.
-11. When `fix` is carried out, the word is the Founder's and is clean. When it is refused, it costs
-    nothing.
-12. If I do nothing and the Office lasts, the ruling creed changes just when the portents said, and
-    to whom they said.
-13. My vow's count is exactly the seasons obeyed under my creed since I vowed. It is called kept
-    just when that is at least 70 and the Office endured, and never after "It is too late".
-14. A coax changes no other word, no store and none of the luck. If I then do nothing and the Office
+11. When `fix` is carried out, the word is the Founder's and is clean. On an error, damaged or
+    clean, it is exactly `restore`, with its price, news, refusals and `anyway`, and never falls
+    back on a rescue. On a Founder's word it is exactly `rescue`, and `anyway` makes no difference.
+12. My vow's count is exactly the seasons obeyed under my creed, from the one in which I vowed. They
+    needn't be consecutive, and a fatal one counts, but a revolt that ends the reign obeys no
+    season. The vow is called kept just when the count is at least 70 and the Office endured, and
+    never after "It is too late".
+13. A coax changes no other word, no store and none of the luck. If I then do nothing and the Office
     lasts, the word turns three copies later, just as `paths` said.
-15. `wait` leaves the reign, my vow and the chronicle just as pressing Enter that many times would.
-16. The figures that `wait` gives are exactly the change in my stores.
-17. My deputy never turns a season that the Office would survive into one in which it falls.
-18. A revolt's warning says that it will end my reign just when confirming it, and then pressing
-    Enter, would leave the Office fallen.
-19. The chronicle never credits an age to a creed that ruled fewer of its seasons than another did.
+14. `wait` leaves the reign, my vow and the chronicle just as pressing Enter that many times would.
+    Its last line counts each season obeyed, even a fatal one, and gives exactly the change in my
+    stores, so a gain stops at the limit and a fatal loss counts in full, below 0.
+15. My deputy never turns a season that the Office would survive into one in which it falls. The
+    deputy and `hint` pass over any order that would, and take the best of the rest. That goes for
+    each order in turn, so a season that one order has saved stays saved.
+16. A revolt's warning says that it will end my reign just when confirming it, and then pressing
+    Enter, would leave the Office fallen. If the revolt alone would end it, the warning says "which
+    will end your reign". If obeying the restored page would exhaust any store, it says "and this
+    season would then end your reign", even if the season was fatal already.
+17. An age belongs to whoever ruled the most of its seasons, counted as a vow counts them, so the
+    chronicle never credits it to a creed that ruled fewer than another did. Having no ruler
+    competes like a creed, and a tie goes to whichever of those tied ruled latest. The chronicle
+    names the ruler only when it differs from the age before, starting from no ruler, and never for
+    an age in which no season was obeyed.
 
 ## Other rules that a player will notice
 The game's `help` gives the prices and limits. These are the rest.
@@ -46,13 +57,7 @@ The game's `help` gives the prices and limits. These are the rest.
   under the second.
 - The first copy is the founding memo. The hundredth is obeyed for its season too, and can be fatal.
 - A sacred word can still wear into another, even the Founder's. That causes no revolt.
-- Restoring a sacred word has to be confirmed with `anyway`. The revolt can end the reign at once,
-  and then the warning says "which will end your reign". If it leaves some loyalty, but obeying the
-  restored page would exhaust any store, it says "and this season would then end your reign", even
-  if the season was fatal already.
-- On an error, damaged or clean, `fix` is exactly `restore`, with its price, news, refusals and
-  `anyway`, and never falls back on a rescue. On a Founder's word it is exactly `rescue`, and
-  `anyway` makes no difference.
+- Restoring a sacred word has to be confirmed with `anyway`.
 - The creed with the most sacred words rules if it has three, and a tie goes to the older words,
   by the sum of their ages, and then to the creed that `creeds` lists first.
 - The season's screen has a portent for each of the next three copies whose ruler will differ from
@@ -66,29 +71,20 @@ The game's `help` gives the prices and limits. These are the rest.
   comes four times, and grows with the years. The page can ward one off, but never profit by it.
 - `next N` and `deputy N` don't stop for warnings. They print the new smudges of each page that they
   skip. The deputy will cause a revolt if it pays.
-- Whenever the Office would survive this season as the page stands, the deputy and `hint` pass over
-  any order after which it wouldn't, and take the best of the rest. That goes for each order in
-  turn, so a season that one order has saved stays saved. Nothing is promised of later seasons.
 - `wait` passes the seasons until the next spring's copy is made, or the reign ends. It never uses
   the brush, and is refused if anything follows it.
 - Its report has the headlines of disasters, turned words, newly sacred words and changes of ruler,
   and any age that ends, in the words and the order of `next`. It has no scenes under the headlines,
   and no notice of fluid. It has no smudges either, except that a `wait` from one spring's copy to
   the next keeps summer's "Smudged in copy N" line, as those words have turned by then.
-- The report's last line counts each season obeyed, even a fatal one, and gives what each store
-  gained or lost after its limit. A fatal loss counts in full, below 0. A store that ends as it
-  began is left out, and if all do it says "no change".
+- The report's last line leaves out a store that ends as it began, and says "no change" if all do.
 - An age is ten seasons. A fall ends the age early, and sets the last copy beside the first.
-- An age belongs to whoever ruled the most of its seasons, counted as a vow counts them. Having no
-  ruler competes like a creed, and a tie goes to whichever of those tied ruled latest. The chronicle
-  says so only when this differs from the age before, starting from no ruler, and never of an age
-  in which no season was obeyed. The ending goes by the last page.
+- An age's name and holy words take in the copy that its last season makes.
+- The ending names the civilization by the last page, whoever the last age belonged to.
 - The chronicle gives a disaster its heavy wording if it cost 20 or more, or if it cost anything and
   the store that it strikes ran out in that same season, whichever store the ending names.
 - A vow is free, and never touches the stores. It can be made once a reign, up to copy 31, and a
   second one is refused as a second even after that. No seed is promised to let a vow be kept.
-- A vow counts each season obeyed under its creed, from the season in which it is made, even a fatal
-  one. They needn't be consecutive. A revolt that ends the reign obeys no season.
 - The vow's line stands just above "Correction fluid". "To spare" is the seasons left, including
   this one, less those still needed. Below 0 it is too late, and from 70 it says "Now endure".
   Either ending says whether the vow was kept or broken.
