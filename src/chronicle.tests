@@ -1,5 +1,5 @@
 import ./memo { places }
-import ./pages { with_errors }
+import ./helpers/pages { with_errors }
 import ./reign { Change }
 import ./vocabulary { Department }
 

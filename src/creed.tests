@@ -1,4 +1,4 @@
-import ./pages { with_errors }
+import ./helpers/pages { with_errors }
 import ./vocabulary { Sense }
 import ./word { Word }
 

@@ -1,4 +1,4 @@
-import ./pages { with_errors }
+import ./helpers/pages { with_errors }
 
 fn cost_in_year_ten(hazard: Hazard, page: Memo) -> Int {
   Disaster { hazard, year: 10, copy_number: 40 }.cost(page)

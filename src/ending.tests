@@ -1,4 +1,4 @@
-import ./pages { with_errors }
+import ./helpers/pages { with_errors }
 
 test "a civilization is named for what it holds sacred" {
   expect civilization(with_errors(Memo {}, ["stag"])) == "the Unreformed Bureaucracy of the Founder"

@@ -11,7 +11,12 @@ import ./reign { Event, Reign, season_of, seasons_per_age }
 import ./screen
 import ./word { damaged_copies }
 
-pub type Game { seed: u64, reign: Reign, chronicle: Chronicle, has_quit: Bool = false }
+pub type Game {
+  seed: u64,
+  pub readonly reign: Reign,
+  pub readonly chronicle: Chronicle,
+  has_quit: Bool = false,
+}
 
 // A game uses no clock and no other source of chance, so the same seed and the same orders give
 // the same reign.

@@ -1,14 +1,14 @@
-// These tests know only what a player knows: the text on the screen.
+// These tests type orders at a game, and check both its answers and the reign behind them.
 import ./creed { Creed, creed_at, ruling_creed }
 import ./disaster { disaster_of_year }
 import ./ending
+import ./helpers/playing { figures, left_alone, positions }
+import ./helpers/typing { Move, follow_hints, game_after, hinted_order, line_for, play, play_until }
 import ./memo
-import ./playing { figures, left_alone, positions }
 import ./prose { listed }
 import ./scenes { scene }
 import ./stores { Stores }
 import ./vocabulary { Department, Sense }
-import ./word { Word }
 
 // The rows between the season's heading and the blank line after it.
 fn ledger(shown: Str) -> List<List<Int>> {
@@ -16,12 +16,6 @@ fn ledger(shown: Str) -> List<List<Int>> {
   heading = lines.find_last_where(line => line.starts_with("== COPY")) else panic("no heading")
   bottom = lines.find_last_where(line => line.starts_with("In store")) else panic("no stores")
   lines[heading + 1..=bottom].map(line => figures(line))
-}
-
-// The order that the deputy would type now.
-fn hinted_order(edit game: Game) -> Text {
-  (_, some(order)) = game.answer("hint").cut_text("type: ") else panic("no order in the hint")
-  order.trim()
 }
 
 // Without hints a reign rarely lasts long enough for a creed to rule.
@@ -32,12 +26,7 @@ test "the rows on the screen add up, and are just what happens to the stores" (
   set_time_limit(120s)
   var game = Game(seed)
   loop {
-    while follows_hints {
-      order = hinted_order(edit game)
-      if order == "next" { break }
-      _ = game.answer(order)
-    }
-
+    if follows_hints { _ = follow_hints(edit game) }
     rows = ledger(game.answer("memo"))
     shown = game.answer("")
     if game.is_over() { break }
@@ -69,17 +58,6 @@ test "a word turns just when and how the screen last warned that it would" (seed
           and line.contains(sentence)
       )
     }
-  }
-}
-
-// Plays a seed, with no orders, until some word is as wanted.
-fn play_until(edit game: Game, is_wanted: fn(Word) -> Bool) -> memo.Place {
-  loop {
-    if memo.places.first_where(place => is_wanted(game.reign.memo.word(place))) is some(place) {
-      return place
-    }
-
-    _ = game.answer("")
   }
 }
 
@@ -133,12 +111,8 @@ test "typing every hint gives the same reign, season by season, as handing over 
   while not game.is_over() {
     var delegated = copy game
     _ = delegated.answer("deputy")
-    loop {
-      order = hinted_order(edit game)
-      _ = game.answer(order)
-      if order == "next" { break }
-    }
-
+    _ = follow_hints(edit game)
+    _ = game.answer("next")
     expect game.reign == delegated.reign
   }
 }
@@ -298,38 +272,6 @@ test "the warning of a revolt says that it will end the reign just when it will"
   expect was_fatal.size == 2
 }
 
-type WordNumber = Int where 0 <= it < 24
-type Leap = Int where 1 <= it <= 12
-
-type Move =
-  | next(Leap)
-  | wait
-  | delegate(Leap)
-  | rescue(WordNumber)
-  | restore(WordNumber)
-  | insist(WordNumber)
-  | fix(WordNumber)
-  | vow(Creed)
-  | coax(WordNumber, Sense)
-  | mumble(Text)
-
-fn line_for(game: Game, move: Move) -> Text {
-  page = game.reign.memo
-  match move {
-    :next(seasons) => "next {seasons}"
-    :wait => "wait"
-    :delegate(seasons) => "deputy {seasons}"
-    :rescue(index) => "rescue {page.spelling(memo.places[index])}"
-    :restore(index) => "restore {page.spelling(memo.places[index])}"
-    :insist(index) => "restore {page.spelling(memo.places[index])} anyway"
-    :fix(index) => "fix {page.spelling(memo.places[index])} anyway"
-    :vow(creed) => "vow {creed.title}"
-    :coax(index, toward) =>
-      "coax {page.spelling(memo.places[index])} to {memo.places[index].spelling(toward)}"
-    :mumble(text) => text
-  }
-}
-
 test "whatever is typed, the answer fits a terminal, and looking costs nothing" (
   seed: u64,
   moves: List<Move>,
@@ -449,8 +391,7 @@ test "whatever is typed, the news names each new ruler at once, and never the sa
 }
 
 test "the bill of a disaster that is more than warded off adds up to nothing" {
-  var game = Game(3)
-  _ = game.answer("deputy 6")
+  var game = game_after(3, "deputy 6")
   rows = game.answer("omens").lines()[1..].map(line => figures(line))
   expect rows[rows.size - 1] == [0, 0, 0]
   expect [0, 1, 2].map(column => rows.sum(row => row[column])) == [0, 0, 0]
@@ -495,8 +436,7 @@ test "the seed that the opening and the ending give is the one that replays the 
 }
 
 test "'fix' paints out a damaged error, and doesn't preserve it" {
-  var game = Game(2)
-  _ = game.answer("next 5")
+  var game = game_after(2, "next 5")
   expect game.answer("fix beast").lines() == [
     "You paint out 'beast': \"Hire the best at once.\"",
     "    The best were hired, at a price, and mentioned it often.",
@@ -553,8 +493,7 @@ test "'fix' is just 'restore' on an error, and just 'rescue' on a Founder's word
 }
 
 test "'fix' rescues a Founder's word, restores a clean error, and is listed after 'restore'" {
-  var game = Game(1)
-  _ = game.answer("next 5")
+  var game = game_after(1, "next 5")
   expect game.answer("fix staff") == "'staff' is not damaged.\n"
   expect game.answer("fix doors").starts_with("You touch up 'doors'")
   expect game.answer("fix cows").starts_with("You paint out 'cows': \"Count the coins twice.\"")
@@ -569,11 +508,7 @@ test "'fix' rescues a Founder's word, restores a clean error, and is listed afte
 }
 
 test "with one dab, 'fix' refuses a damaged error, and doesn't fall back on a rescue" {
-  var game = Game(2)
-  for order in ["next 5", "restore beast", "next 2", "rescue bake", "rescue guests", "rescue dam"] {
-    _ = game.answer(order)
-  }
-
+  var game = game_after(2, "next 5, restore beast, next 2, rescue bake, rescue guests, rescue dam")
   expect game.answer("fix woods")
     == "That takes 2 dabs, and you have 1. More is issued each spring.\n"
   expect game.answer("fix count").lines() == [
@@ -583,8 +518,7 @@ test "with one dab, 'fix' refuses a damaged error, and doesn't fall back on a re
 }
 
 test "'fix' warns of a revolt in the words of 'restore', and 'anyway' confirms it" {
-  var game = Game(1)
-  _ = game.answer("next 17")
+  var game = game_after(1, "next 17")
   expect game.answer("fix cows").lines() == [
     "'cows' is sacred. To restore it means revolt: loyalty -40. If you are sure,",
     "type 'restore cows anyway'.",
@@ -630,7 +564,7 @@ test "a portent tells of the creed that falls with a word, and is gone once the 
   var game = Game(59)
   expect game.answer("next 19").lines().filter(line => line.starts_with("Portent"))
     == ["Portent: no creed will rule (next). The Market loses donors."]
-  for order in ["rescue donors", "memo", ""] { expect not game.answer(order).contains("Portent") }
+  expect not play(edit game, "rescue donors, memo, next").contains("Portent")
   expect ruling_creed(game.reign.memo) == :trade
 }
 
@@ -682,8 +616,7 @@ test "a vow is free, shows just above the fluid, and can be made only once" {
 }
 
 test "a vow is refused after copy 31" {
-  var game = Game(2)
-  _ = game.answer("deputy 31")
+  var game = game_after(2, "deputy 31")
   before = game
   expect game.answer("vow market") == "It is too late to keep a vow.\n"
   expect game == before
@@ -712,12 +645,7 @@ test "the vow's line counts the seasons whose ledger its creed ruled" (seed: u64
   var ruled = 0
   while not game.is_over() {
     // The brush can unseat a creed, so the page that is obeyed is the one after the last hint.
-    loop {
-      order = hinted_order(edit game)
-      if order == "next" { break }
-      _ = game.answer(order)
-    }
-
+    _ = follow_hints(edit game)
     shown = game.answer("memo")
     spare = (101 - game.reign.copy_number) - (70 - ruled)
     outlook: Text = if ruled >= 70 {
@@ -737,8 +665,7 @@ test "the vow's line counts the seasons whose ledger its creed ruled" (seed: u64
 }
 
 test "a vow is recorded in its own age alone, and is reckoned before the list of ages" {
-  var game = Game(3)
-  for order in ["deputy 30", "vow host"] { _ = game.answer(order) }
+  var game = game_after(3, "deputy 30, vow host")
   expect game.answer("deputy 100").contains(
     "stir.\n\nYou vowed 70 seasons to the Host, and gave it 0. The vow was broken.\n\nIt lived "
   )
@@ -753,8 +680,7 @@ test "a vow is recorded in its own age alone, and is reckoned before the list of
 }
 
 test "a vow binds the deputy and the hint, and not the Keeper's own brush" {
-  var game = Game(1)
-  _ = game.answer("next 4")
+  var game = game_after(1, "next 4")
   expect hinted_order(edit game) == "rescue coins"
   _ = game.answer("vow wild")
   expect hinted_order(edit game) == "next"
@@ -768,8 +694,7 @@ test "a vow binds the deputy and the hint, and not the Keeper's own brush" {
 }
 
 test "the deputy doesn't restore an error that is wearing toward the vow's creed, but I may" {
-  var game = Game(24)
-  for order in ["vow wild", "deputy 14"] { _ = game.answer(order) }
+  var game = game_after(24, "vow wild, deputy 14")
   expect game.answer("why 3").contains("'jam' is wearing toward 'ram', a word of the Wild.")
   expect game.answer("hint") == "Your deputy would let the page ripen, and type: next\n"
   expect game.answer("deputy 1").starts_with("== COPY 16 ")
@@ -788,7 +713,7 @@ test "a coaxed word warns and turns like any other, and the next coax comes with
   expect game.answer("next 3").starts_with("'staff' has turned: \"Pay the stag.\"")
 
   // The vow is recorded first, though it was made second.
-  for order in ["vow the Wild", "next 6"] { _ = game.answer(order) }
+  _ = play(edit game, "vow the Wild, next 6")
   expect game.answer("coax pay to pray") == "You have already coaxed a word in this age.\n"
   account = game.answer("").replace("\n  |", "")
   expect account.contains(
@@ -841,35 +766,25 @@ test "a coax is refused for the first reason that applies, and then costs nothin
       "That takes 1 dab, and you have 0. More is issued each spring.",
     ),
   )
-  var game = Game(u64(seed))
-  for earlier in orders.split(',') { _ = game.answer(earlier) }
+  var game = game_after(u64(seed), orders)
   before = game
   expect game.answer(order) == "{reason}\n"
   expect game == before
 }
 
 test "a word that is coaxed in copy 97 turns in the hundredth" {
-  var game = Game(2)
-  for order in ["deputy 96", "coax store to share", "next 2"] { _ = game.answer(order) }
+  var game = game_after(2, "deputy 96, coax store to share, next 2")
   expect game.answer("").contains("'store' has turned: \"Share the grain for winter.\"")
   expect game.answer("").contains("near. The Keeper's thumb was seen upon 'store'. It was written")
 }
 
 test "a coaxed error keeps its age, and causes no revolt if it is sacred by the time it turns" {
-  var game = Game(8)
-  _ = game.answer("next 17")
+  var game = game_after(8, "next 17")
   expect game.answer("coax herd to heed").starts_with("You smudge 'herd' toward 'heed'")
   expect game.answer("").contains("Nobody now doubts 'HERD'.")
   shown = game.answer("next 2")
   expect shown.contains("'herd' has turned: \"Heed the bard at all times.\"")
   expect not shown.contains("REVOLT") and game.reign.stores.loyalty == 47
-}
-
-// All that is printed in answer to these orders, which are separated by commas.
-fn transcript(seed: u64, script: Str) -> Text {
-  var game = Game(seed), shown = ""
-  for order in script.split(',') { shown += game.answer(order) }
-  shown
 }
 
 test "a vow of just 70 seasons is kept, with the help of four coaxes" {
@@ -889,7 +804,8 @@ test "a vow of just 70 seasons is kept, with the help of four coaxes" {
     next 1, rescue ram, rescue vend, rescue lock, next 2, rescue cats, next 3, rescue mount,
     next 6, restore train, next 1
     """
-  shown = transcript(5, script)
+  var game = Game(5)
+  shown = play(edit game, script)
   expect shown.count("You smudge") == 4
   expect shown.contains("\nVow: the Wild has ruled 69 of 70 seasons, with 0 to spare.\n")
   expect shown.contains("\nYou vowed 70 seasons to the Wild, and gave it 70. The vow was kept.\n")
@@ -910,7 +826,8 @@ test "a vow of 71 seasons is broken if the Office then falls" {
     next 2, rescue bees, next 1, rescue dread, next 1, rescue boar, next 1, rescue cows, next 1,
     rescue bees, next 1, rescue rain, next 1, rescue woods, next 2, next 100
     """
-  shown = transcript(0, script)
+  var game = Game(0)
+  shown = play(edit game, script)
   expect shown.contains("\nVow: the Wild has ruled 70 of 70 seasons. Now endure.\n")
   expect shown.contains("THE OFFICE HAS FALLEN, for want of loyalty.")
   expect shown.contains("\nYou vowed 70 seasons to the Wild, and gave it 71. The vow was broken.\n")
@@ -950,8 +867,7 @@ test "'paths' lists the coaxes toward a creed or from a word, even once the age'
 }
 
 test "'paths' has the Founder's word, allows for earlier turns, and leaves out sacred words" {
-  var game = Game(8)
-  _ = game.answer("next 17")
+  var game = game_after(8, "next 17")
   expect game.answer("paths farms") == "There is no such path now.\n"
   expect game.answer("paths ram").lines()[1..] == [
     "  Founder  ram     -> Mend the dam in spring.               +2      -2      +2",
@@ -965,8 +881,7 @@ test "'paths' has the Founder's word, allows for earlier turns, and leaves out s
 }
 
 test "the last paths are in copy 97" {
-  var game = Game(2)
-  _ = game.answer("deputy 96")
+  var game = game_after(2, "deputy 96")
   expect game.answer("paths revel").lines()[1..] == [
     "  Revel    store   -> Share the grain for winter.           -3      +1      +2",
     "  Revel    count   -> Court the cows twice.                 -2      -1      +4",
@@ -977,7 +892,8 @@ test "the last paths are in copy 97" {
 }
 
 test "'help' lists 'vow', 'coax' and 'paths' after 'fix'" {
-  expect transcript(1, "help").lines()[6..9] == [
+  var game = Game(1)
+  expect game.answer("help").lines()[6..9] == [
     "  vow CREED            swear that this creed will rule for 70 seasons",
     "  coax WORD to OTHER   smudge a word toward a look-alike, once an age (1)",
     "  paths WORD or CREED  see what you could coax, and what it would change",
@@ -1043,7 +959,8 @@ test "'paths' has a row for just the coaxes that work, and the warning and the t
 }
 
 test "a coaxed word is shown damaged before it turns, even if every page between is skipped" {
-  shown = transcript(0, "coax pay to pray, deputy 12")
+  var game = Game(0)
+  shown = play(edit game, "coax pay to pray, deputy 12")
   expect shown.starts_with("You smudge 'pay' toward 'pray': \"P#y the staff.\"\n")
   expect shown.contains("'pay' has turned: \"Pray to the staff.\"")
 }
@@ -1053,12 +970,6 @@ fn wait_report(edit game: Game) -> List<Text> {
   lines = game.answer("wait").lines().map(line => "{line}")
   summary = lines.find_where(line => line.starts_with("You waited")) else panic("no summary")
   copy lines[..summary + 3]
-}
-
-fn game_after(seed: u64, script: Str) -> Game {
-  var game = Game(seed)
-  for order in script.split(',') { _ = game.answer(order) }
-  game
 }
 
 test "'wait' runs to spring from each season, with the headlines and none of the scenes" {
@@ -1348,12 +1259,7 @@ test "an age belongs to whoever ruled the most of its ledgers, or the latest of 
         }
       }
 
-      loop {
-        order = hinted_order(edit watched.game)
-        if order == "next" { break }
-        _ = watched.game.answer(order)
-      }
-
+      _ = follow_hints(edit watched.game)
       watched.press_enter()
     }
 
@@ -1368,14 +1274,16 @@ test "an age belongs to whoever ruled the most of its ledgers, or the latest of 
 }
 
 test "the chronicle doesn't make light of the disaster that ended the reign" {
-  shown = transcript(31, "deputy 1, next 30").replace("\n  |", "")
+  var game = Game(31)
+  shown = play(edit game, "deputy 1, next 30").replace("\n  |", "")
   expect shown.contains("The schism came, and cost 16 loyalty.")
   expect shown.contains("THE OFFICE HAS FALLEN, for want of loyalty.")
   expect shown.contains("In year 6 came the schism, and the East Wing cursed the West Wing,")
 }
 
 test "when both words of a sentence turn at once, its scene is told once, under the second" {
-  expect transcript(0, "next 8").contains("""
+  var game = Game(0)
+  expect game.answer("next 8").contains("""
     'store' has turned: "Stone the brain for winter."
     'grain' has turned: "Stone the brain for winter."
         Thinking was driven out with rocks. Meetings became much shorter.
@@ -1398,10 +1306,8 @@ test "each sentence that turns or is restored has its scene once, after its head
   for reign in positions(reigns: 6) {
     for is_delegated in [false, true] {
       var game = game_at(reign), by_hand = game_at(reign), expected = ""
-      while is_delegated {
-        order = hinted_order(edit by_hand)
-        if order == "next" { break }
-        expected += turns_and_scenes(by_hand.answer(order).lines().map(line => "{line}"))
+      if is_delegated {
+        expected += turns_and_scenes(follow_hints(edit by_hand).lines().map(line => "{line}"))
       }
 
       news = news_lines(game.answer(if is_delegated { "deputy" } else { "" }))

@@ -2,8 +2,8 @@ import ./chronicle { Chronicle }
 import ./creed { creed_at }
 import ./deputy { Advice, advice }
 import ./ending { epilogue }
-import ./pages { with_errors }
-import ./playing { left_alone, positions }
+import ./helpers/pages { with_errors }
+import ./helpers/playing { left_alone, positions }
 import ./screen
 import ./word { Damage }
 

@@ -1,7 +1,7 @@
 // These tests read the text that a player reads, and hold it against what really happens.
 import ./disaster { Disaster, Hazard }
-import ./pages { with_errors }
-import ./playing { figures, left_alone, positions }
+import ./helpers/pages { with_errors }
+import ./helpers/playing { figures, left_alone, positions }
 import ./prose { listed }
 import ./vocabulary { Sense }
 import ./word { Damage, Word }

@@ -1,6 +1,6 @@
 // Helps tests to set up a page.
-import ./memo { Memo, places }
-import ./word { Word }
+import ../memo { Memo, places }
+import ../word { Word }
 
 // Writes each of these words in the place where it belongs.
 pub fn with_errors(page: Memo, spellings: [Str], age: Size = 0) -> Memo {

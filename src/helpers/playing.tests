@@ -1,8 +1,8 @@
 // Helps tests to reach the whole of a reign, and to read its screens.
 import random
-import ./deputy { advice, survivable_fate }
-import ./memo { places }
-import ./reign { Reign, Remedy }
+import ../deputy { advice, survivable_fate }
+import ../memo { places }
+import ../reign { Reign, Remedy }
 
 // Every position in some reigns that the deputy plays to the hundredth copy, both before and after
 // each use of the brush. The deputy is a narrow player, so each season also has a position in which
