@@ -1,5 +1,6 @@
-import ./memo { places }
 import ./helpers/pages { with_errors }
+import ./helpers/screens { without_margin }
+import ./memo { places }
 import ./reign { Change }
 import ./vocabulary { Department }
 
@@ -22,7 +23,7 @@ test "an age records its own disasters and revolts, and not those of the age bef
   var chronicle = Chronicle()
   chronicle.witness(:struck(Disaster { hazard: :flood, year: 2, copy_number: 6 }, 30))
   chronicle.witness(:revolt(change))
-  first = chronicle.close_age(Reign(1)).replace("\n  |", "")
+  first = without_margin(chronicle.close_age(Reign(1)))
   expect first.contains("In year 2 came the flood, and the harvest went by")
   expect first.contains("laid the brush upon STAG")
 

@@ -2,21 +2,17 @@
 import ./creed { Creed, creed_at, ruling_creed }
 import ./disaster { disaster_of_year }
 import ./ending
-import ./helpers/playing { figures, left_alone, positions }
+import ./helpers/playing { left_alone, positions }
+import ./helpers/screens {
+  figures, ledger, ledger_ruler, lines_of, lines_starting, news_lines, on_one_line, without_margin,
+  words_after,
+}
 import ./helpers/typing { Move, follow_hints, game_after, hinted_order, line_for, play, play_until }
 import ./memo
 import ./prose { listed }
 import ./scenes { scene }
 import ./stores { Stores }
 import ./vocabulary { Department, Sense }
-
-// The rows between the season's heading and the blank line after it.
-fn ledger(shown: Str) -> List<List<Int>> {
-  lines = shown.lines()
-  heading = lines.find_last_where(line => line.starts_with("== COPY")) else panic("no heading")
-  bottom = lines.find_last_where(line => line.starts_with("In store")) else panic("no stores")
-  lines[heading + 1..=bottom].map(line => figures(line))
-}
 
 // Without hints a reign rarely lasts long enough for a creed to rule.
 test "the rows on the screen add up, and are just what happens to the stores" (
@@ -45,7 +41,7 @@ test "a word turns just when and how the screen last warned that it would" (seed
   var shown = game.opening()
   while not game.is_over() {
     before = game.reign.memo
-    warnings = shown.lines().filter(line => line.starts_with("  next  ")).map(line => "{line}")
+    warnings = lines_starting(shown, "  next  ")
     shown = game.answer("")
     if game.is_over() { break }
 
@@ -137,7 +133,7 @@ test "the ending sets the last copy beside the first, whether the Office stands 
   shown = game.answer(order)
   expect shown.contains(verdict)
   faithful = memo.places.count(place => game.reign.memo.spelling(place) == place.spelling(0))
-  expect shown.replace("\n", " ").contains("the last copy has {faithful}.")
+  expect on_one_line(shown).contains("the last copy has {faithful}.")
   expect shown.lines().any(line => line.contains("THE FIRST COPY") and line.contains(title))
   for department in Department.all {
     expect shown.lines().any(line => {
@@ -181,10 +177,10 @@ test "'why' traces a sentence to its words, and says where a damaged one is head
 test "the words that are said to be sacred next are just those that become so" (seed: u64) {
   set_time_limit(120s)
   var game = Game(seed)
-  var shown = game.opening().replace("\n", " ")
+  var shown = on_one_line(game.opening())
   while not game.is_over() {
     before = game.reign.memo
-    later = game.answer("").replace("\n", " ")
+    later = on_one_line(game.answer(""))
     if game.is_over() { break }
     for place in memo.places {
       is_hallowed = game.reign.memo.word(place).is_sacred() and not before.word(place).is_sacred()
@@ -201,7 +197,7 @@ test "the news tells of every turn, sacred word, new ruler and disaster, and of 
   set_time_limit(120s)
   for before in positions(reigns: 6) {
     var game = game_at(before)
-    news = game.answer("").replace("\n", " ")
+    news = on_one_line(game.answer(""))
     page = game.reign.memo
     for place in memo.places {
       (was, name) = (before.memo.word(place), before.memo.spelling(place))
@@ -260,7 +256,7 @@ test "the warning of a revolt says that it will end the reign just when it will"
 
     var game = game_at(reign)
     order = "restore {reign.memo.spelling(place)}"
-    warning = game.answer(order).replace("\n", " ")
+    warning = on_one_line(game.answer(order))
     expect warning.contains("revolt: loyalty -40") and game.reign == reign
 
     answer = game.answer("{order} anyway")
@@ -298,7 +294,7 @@ test "whatever is typed, the answer fits a terminal, and looking costs nothing" 
 test "a word that is smudged and turns within one 'next 5' is shown damaged first" {
   var game = Game(1)
   (earlier, some(_)) = game.answer("next 5").cut_text("'coins' has turned") else panic("no turn")
-  expect earlier.lines().filter(line => line.starts_with("Smudged")) == [
+  expect lines_starting(earlier, "Smudged") == [
     "Smudged in copy 3: coins (co#ns).",
     "Smudged in copy 4: doors (do#rs), load (l#ad).",
     "Smudged in copy 5: dam (#am).",
@@ -355,7 +351,7 @@ test "whatever is typed, no word turns unless its damage was printed since it wa
 test "a warning doesn't blame a word for what the other word of its sentence will do" {
   var game = Game(1)
   shown = game.answer("next 6")
-  [warning] = shown.lines().filter(line => line.starts_with("  in 3  file ")) else panic("no row")
+  [warning] = lines_starting(shown, "  in 3  file ") else panic("no row")
   expect figures(warning) == [1, 1, -1]
 }
 
@@ -397,11 +393,6 @@ test "the bill of a disaster that is more than warded off adds up to nothing" {
   expect [0, 1, 2].map(column => rows.sum(row => row[column])) == [0, 0, 0]
 }
 
-// The quoted word of each line that begins this way.
-fn words_after(shown: Str, opening: Str) -> List<Text> {
-  shown.lines().filter_map(line => line.strip_prefix(opening).map(rest => "{rest.cut('\'').0}"))
-}
-
 test "each age records its disasters, sacred words and revolts, and no others" {
   set_time_limit(120s)
   var game = Game(u64(each(0..6)))
@@ -409,7 +400,7 @@ test "each age records its disasters, sacred words and revolts, and no others" {
   while not game.is_over() {
     first = game.reign.copy_number
     news = game.answer(order)
-    account = game.chronicle.ages[first / 10].account.replace("\n  |", "")
+    account = without_margin(game.chronicle.ages[first / 10].account)
 
     for year in 2..=25 {
       due = disaster_of_year(game.reign.fate, year) else panic("a quiet year")
@@ -532,7 +523,7 @@ test "'fix' warns of a revolt in the words of 'restore', and 'anyway' confirms i
 
 // The lines of the last season shown, from its first omen or portent to the foot of the page.
 fn prospects(shown: Str) -> List<Text> {
-  lines = shown.lines().map(line => "{line}")
+  lines = lines_of(shown)
   gap = lines.find_last_where(line => line.is_empty()) else panic("no gap")
   copy lines[gap + 1..]
 }
@@ -562,7 +553,7 @@ test "portents stand between the omens and the sacred words, and count down unti
 
 test "a portent tells of the creed that falls with a word, and is gone once the word is rescued" {
   var game = Game(59)
-  expect game.answer("next 19").lines().filter(line => line.starts_with("Portent"))
+  expect lines_starting(game.answer("next 19"), "Portent")
     == ["Portent: no creed will rule (next). The Market loses donors."]
   expect not play(edit game, "rescue donors, memo, next").contains("Portent")
   expect ruling_creed(game.reign.memo) == :trade
@@ -570,7 +561,7 @@ test "a portent tells of the creed that falls with a word, and is gone once the 
 
 test "a portent names each word that the outgoing ruler loses, and skipped pages have none" {
   var game = Game(18)
-  expect game.answer("next 36").lines().filter(line => line.starts_with("Portent"))
+  expect lines_starting(game.answer("next 36"), "Portent")
     == ["Portent: the Faith will rule (next). The Revel loses mock and dolls."]
 }
 
@@ -620,13 +611,6 @@ test "a vow is refused after copy 31" {
   before = game
   expect game.answer("vow market") == "It is too late to keep a vow.\n"
   expect game == before
-}
-
-// The title of the creed that the season's ledger says is ruling.
-fn ledger_ruler(shown: Str) -> Text? {
-  line =
-    try shown.lines().first_where(row => row.starts_with("     The ") and row.contains(" rules"))
-  "the {line.trim().trim_prefix("The ").cut(' ').0}"
 }
 
 type Delay = Int where 0 <= it <= 30
@@ -715,7 +699,7 @@ test "a coaxed word warns and turns like any other, and the next coax comes with
   // The vow is recorded first, though it was made second.
   _ = play(edit game, "vow the Wild, next 6")
   expect game.answer("coax pay to pray") == "You have already coaxed a word in this age.\n"
-  account = game.answer("").replace("\n  |", "")
+  account = without_margin(game.answer(""))
   expect account.contains(
     "legible. The Keeper vowed the Office to the Wild. The Keeper's thumb was seen upon 'staff'. It"
   )
@@ -967,7 +951,7 @@ test "a coaxed word is shown damaged before it turns, even if every page between
 
 // The lines of the reply to 'wait', down to the first of the season's screen or the ending.
 fn wait_report(edit game: Game) -> List<Text> {
-  lines = game.answer("wait").lines().map(line => "{line}")
+  lines = lines_of(game.answer("wait"))
   summary = lines.find_where(line => line.starts_with("You waited")) else panic("no summary")
   copy lines[..summary + 3]
 }
@@ -1075,14 +1059,6 @@ test "a word that is smudged and turns within one 'wait' is shown damaged first"
   ]
 }
 
-// The lines of news in a reply, which come before the season's screen or the ending.
-fn news_lines(shown: Str) -> List<Text> {
-  lines = shown.lines().filter(line => not line.is_empty()).map(line => "{line}")
-  end = lines.find_where(line => line.starts_with("== COPY") or line.starts_with("THE OFFICE HAS"))
-    else panic("no screen")
-  copy lines[..end]
-}
-
 // Presses Enter until spring or the end, and returns what 'wait' should have said of it.
 fn wait_by_hand(edit game: Game) -> List<Text> {
   first = game.reign
@@ -1107,7 +1083,7 @@ fn wait_by_hand(edit game: Game) -> List<Text> {
     page = pages[0].memo
     blots = unseen.map(place => "{page.spelling(place)} ({page.printed_word(place)})")
     notice = paragraph("Smudged in copy {pages[0].copy_number}: {blots.join(", ")}.")
-    news[0] += notice.lines().map(line => "{line}")
+    news[0] += lines_of(notice)
   }
 
   (was, now) = (first.stores, game.reign.stores)
@@ -1188,7 +1164,7 @@ test "the warning of a revolt says so if the season would finish the Office, by 
 
 // Whom an age names as its ruler, such as "the Wild" or "no creed". It is empty if it names nobody.
 fn credited(account: Str) -> Text {
-  text = account.replace("\n  |", "")
+  text = without_margin(account)
   crowned = Creed.all.filter(creed => text.contains("And {creed.title} had dominion,"))
   vacancy = if text.contains("And no creed had the mastery,") { "no creed" } else { "" }
   crowned.map(creed => "{creed.title}").join(", ") + vacancy
@@ -1275,7 +1251,7 @@ test "an age belongs to whoever ruled the most of its ledgers, or the latest of 
 
 test "the chronicle doesn't make light of the disaster that ended the reign" {
   var game = Game(31)
-  shown = play(edit game, "deputy 1, next 30").replace("\n  |", "")
+  shown = without_margin(play(edit game, "deputy 1, next 30"))
   expect shown.contains("The schism came, and cost 16 loyalty.")
   expect shown.contains("THE OFFICE HAS FALLEN, for want of loyalty.")
   expect shown.contains("In year 6 came the schism, and the East Wing cursed the West Wing,")
@@ -1307,7 +1283,7 @@ test "each sentence that turns or is restored has its scene once, after its head
     for is_delegated in [false, true] {
       var game = game_at(reign), by_hand = game_at(reign), expected = ""
       if is_delegated {
-        expected += turns_and_scenes(follow_hints(edit by_hand).lines().map(line => "{line}"))
+        expected += turns_and_scenes(lines_of(follow_hints(edit by_hand)))
       }
 
       news = news_lines(game.answer(if is_delegated { "deputy" } else { "" }))

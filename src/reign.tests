@@ -4,6 +4,7 @@ import ./deputy { Advice, advice }
 import ./ending { epilogue }
 import ./helpers/pages { with_errors }
 import ./helpers/playing { left_alone, positions }
+import ./helpers/screens { on_one_line, without_margin }
 import ./screen
 import ./word { Damage }
 
@@ -100,7 +101,7 @@ test "a revolt is called fatal at a loyalty of 40, and not at 41" {
     stores: Stores { food: 9, money: 9, loyalty },
   }
 
-  warning = screen.revolt_warning(reign, payee).replace("\n", " ")
+  warning = on_one_line(screen.revolt_warning(reign, payee))
   expect warning.contains("will end your reign") == (loyalty == 40)
 }
 
@@ -303,7 +304,7 @@ test "a revolt's warning foretells the end just when confirming it and pressing 
         outcome = left_alone(restored, 1).outcome
         is_fatal = outcome is :fell(_)
 
-        warning = screen.revolt_warning(reign, place).replace("\n", " ")
+        warning = on_one_line(screen.revolt_warning(reign, place))
         expect warning.contains("end your reign") == is_fatal
         expect warning.contains("-40, which will end your reign. If") == restored.is_over()
         expect warning.contains("-40, and this season would then end your reign. If")
@@ -345,7 +346,7 @@ test "a disaster is told as heavy just if it cost 20, or cost anything as its st
       idol = places.first_where(place => reign.memo.word(place).is_sacred())
       if not reign.is_over() and idol is some(place) { _ = reign.apply(:restore, place) }
 
-      account = chronicle.close_age(left_alone(reign, 1)).replace("\n  |", "")
+      account = without_margin(chronicle.close_age(left_alone(reign, 1)))
       expect account.contains("In year {due.year} came {due.hazard.title}, and ")
       is_heavy = cost >= 20 or (cost > 0 and ran_out)
       expect trifles.any(ending => account.contains(ending)) == not is_heavy

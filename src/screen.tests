@@ -1,28 +1,13 @@
 // These tests read the text that a player reads, and hold it against what really happens.
 import ./disaster { Disaster, Hazard }
 import ./helpers/pages { with_errors }
-import ./helpers/playing { figures, left_alone, positions }
+import ./helpers/playing { left_alone, positions }
+import ./helpers/screens {
+  amounts, between, column_totals, figures, lines_of, lines_starting, on_one_line, row_starting,
+}
 import ./prose { listed }
 import ./vocabulary { Sense }
 import ./word { Damage, Word }
-
-// The text between the first `opening` and the `closing` after it.
-fn between(text: Str, opening: Str, closing: Str) -> Text? {
-  (_, some(rest)) = text.cut_text(opening) else return none
-  (inside, some(_)) = rest.cut_text(closing) else return none
-  inside
-}
-
-fn lines_starting(shown: Str, prefix: Str) -> List<Text> {
-  shown.lines().filter(line => line.starts_with(prefix)).map(line => "{line}")
-}
-
-fn row_starting(shown: Str, prefix: Str) -> List<Int> {
-  [line] = lines_starting(shown, prefix) else panic("there isn't just one such row")
-  figures(line)
-}
-
-fn amounts(stores: Stores) -> List<Int> { [stores.food, stores.money, stores.loyalty] }
 
 fn sense_among(place: Place, words: [Str]) -> Sense {
   for sense in 0..4 {
@@ -80,10 +65,6 @@ test "all that the deputy is told can be read off the screen" {
 
 // How the screen says that something is one, two or three copies away.
 const distances: List<(Int, Text)> = [(1, "next"), (2, "in 2"), (3, "in 3")]
-
-fn column_totals(lines: [Text]) -> List<Int> {
-  [0, 1, 2].map(column => lines.sum(line => figures(line)[column]))
-}
 
 fn sentence_figures(shown: Str, department: Department) -> List<Int> {
   figures(shown.lines()[Int(department) + 1])
@@ -214,7 +195,7 @@ test "an omen names each disaster of the next three copies, at the price that it
 fn portents_in(shown: Str) -> List<Text> {
   (above, _) = shown.cut_text("\nCorrection fluid")
   (prose, _) = above.cut_text("\nSoon to be sacred")
-  prose.split_text("\nPortent: ").list()[1..].map(portent => portent.replace("\n", " "))
+  prose.split_text("\nPortent: ").list()[1..].map(portent => on_one_line(portent))
 }
 
 test "the portents are just the changes of ruler that come, and name the sacred words that turn" {
@@ -257,7 +238,7 @@ test "the portents are just the changes of ruler that come, and name the sacred 
 fn bill(reign: Reign, copy_number: Int) -> List<Text> {
   shown = omens(reign)
   (_, some(rest)) = shown.cut_text(", at copy {copy_number} ") else return []
-  lines = rest.lines().map(line => "{line}")
+  lines = lines_of(rest)
   total = lines.find_where(line => line.starts_with("  In all")) else panic("no total")
   copy lines[1..=total]
 }
@@ -304,7 +285,7 @@ test "the words that are soon to be sacred are just those that become so, and wh
       }
     }
 
-    notice = between(season(reign).replace("\n", " "), "Soon to be sacred: ", ".")
+    notice = between(on_one_line(season(reign)), "Soon to be sacred: ", ".")
     expect notice == if expected.is_empty() { none } else { expected.join(", ") }
   }
 
@@ -376,7 +357,7 @@ test "each row of the ledger is its own sentence's, and their sum is what the se
   set_time_limit(120s)
   for reign in positions(reigns: 6) {
     shown = season(reign)
-    lines = shown.lines().map(line => "{line}")
+    lines = lines_of(shown)
     for index, department in Department.all {
       reading = reign.memo.reading(department)
       expect lines[index + 1][5..].starts_with(reign.memo.printed_sentence(department))

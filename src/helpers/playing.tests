@@ -1,4 +1,4 @@
-// Helps tests to reach the whole of a reign, and to read its screens.
+// Helps tests to reach the whole of a reign.
 import random
 import ../deputy { advice, survivable_fate }
 import ../memo { places }
@@ -49,11 +49,4 @@ pub fn left_alone(reign: Reign, seasons: Int) -> Reign {
   }
 
   later
-}
-
-// The three numbers at the end of a row of the ledger.
-pub fn figures(line: Str) -> List<Int> {
-  cells = line.words().list()
-  cells.last_items(3)
-    .map(cell => if cell == "." { 0 } else { cell.to_int() else panic("no figure") })
 }
