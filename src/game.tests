@@ -90,29 +90,6 @@ test "the Keeper is told when the fluid has run out" {
   expect answer == "That takes 1 dab, and you have 0. More is issued each spring.\n"
 }
 
-test "a player who types every hint reaches the hundredth copy" (seed: u64) {
-  set_time_limit(120s)
-  var game = Game(seed)
-  while not game.is_over() {
-    order = hinted_order(edit game)
-    _ = game.answer(order)
-  }
-
-  expect game.reign.outcome == :survived and game.reign.copy_number == 100
-}
-
-// So the deputy who vouches for a reign does nothing that the hints don't tell the player to do.
-test "typing every hint gives the same reign, season by season, as handing over the brush" {
-  var game = Game(u64(each(0..8)))
-  while not game.is_over() {
-    var delegated = copy game
-    _ = delegated.answer("deputy")
-    _ = follow_hints(edit game)
-    _ = game.answer("next")
-    expect game.reign == delegated.reign
-  }
-}
-
 test "the chronicle has an age for every ten seasons, and for the part of one that ends in a fall" {
   var game = Game(1)
   expect game.answer("chronicle") == "The first age has not yet ended.\n"
@@ -663,28 +640,6 @@ test "a vow is recorded in its own age alone, and is reckoned before the list of
   ]
 }
 
-test "a vow binds the deputy and the hint, and not the Keeper's own brush" {
-  var game = game_after(1, "next 4")
-  expect hinted_order(edit game) == "rescue coins"
-  _ = game.answer("vow wild")
-  expect hinted_order(edit game) == "next"
-  expect game.answer("deputy 1").starts_with("'coins' has turned: \"Count the cows twice.\"")
-  expect hinted_order(edit game) == "rescue load"
-  expect game.answer("restore cows").starts_with("You paint out 'cows'")
-
-  shown = game.answer("deputy 6")
-  expect words_after(shown, "You touch up '") == ["bread", "grain"]
-  expect words_after(shown, "You paint out '") == ["forts"]
-}
-
-test "the deputy doesn't restore an error that is wearing toward the vow's creed, but I may" {
-  var game = game_after(24, "vow wild, deputy 14")
-  expect game.answer("why 3").contains("'jam' is wearing toward 'ram', a word of the Wild.")
-  expect game.answer("hint") == "Your deputy would let the page ripen, and type: next\n"
-  expect game.answer("deputy 1").starts_with("== COPY 16 ")
-  expect game.answer("restore jam").starts_with("You paint out 'jam'")
-}
-
 test "a coaxed word warns and turns like any other, and the next coax comes with copy 11" {
   var game = Game(7)
   expect game.answer("coax staff to stag").lines() == [
@@ -1134,18 +1089,6 @@ test "whatever was typed before, 'wait' leaves the vow and the chronicle as Ente
 test "'wait' counts each of its seasons toward a vow" {
   var game = game_after(18, "deputy 30, vow revel")
   expect check_wait(game).contains("\nVow: the Revel has ruled 2 of 70 seasons, with 0 to spare.\n")
-}
-
-test "the deputy passes over an order that would make a safe season fatal" {
-  (seed, script, hint, painted) = each(
-    (590, "deputy 30, next 35", "restore feed", "feed"),
-    (2890, "deputy 11, next 37", "next", ""),
-    (3129, "deputy 10, next 28", "restore worms", "worms stars rock"),
-  )
-  var game = game_after(u64(seed), script)
-  expect hinted_order(edit game) == hint
-  expect words_after(game.answer("deputy 1"), "You paint out '").join(" ") == painted
-  expect not game.is_over()
 }
 
 test "the warning of a revolt says so if the season would finish the Office, by any store" {

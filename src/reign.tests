@@ -1,12 +1,51 @@
 import ./chronicle { Chronicle }
 import ./creed { creed_at }
-import ./deputy { Advice, advice }
 import ./ending { epilogue }
 import ./helpers/pages { with_errors }
-import ./helpers/playing { left_alone, positions }
+import ./helpers/playing { left_alone, positions, survives_enter }
 import ./helpers/screens { on_one_line, without_margin }
 import ./screen
 import ./word { Damage }
+
+const payee = Place { department: :payroll, part: :noun }
+
+fn reign_with(payee_word: Word) -> Reign {
+  Reign { fate: 1, memo: Memo {}.with_word(payee, payee_word) }
+}
+
+// Every way that a word in this place can be about to turn.
+fn ripe_words(place: Place) -> List<Word> {
+  var words = List<Word>()
+  for sense in 0..4 {
+    for toward in place.look_alikes(sense) {
+      words.push(Word { sense, damage: Damage { toward, wear: 3 } })
+    }
+  }
+
+  words
+}
+
+// The Wild rules this page.
+fn wild_page() -> Memo { with_errors(Memo {}, ["stag", "ram", "cows"], age: 12) }
+
+// How the chronicle ends its sentence on each disaster that it takes lightly.
+const trifles: List<Text> = [
+  "bottom drawers.", "a complaint.", "and departed.", "it died.", "second kettle.", "lozenges.",
+]
+
+// Only this module can set a reign's fields, so the tests of others get odd positions from here.
+pub fn staged(memo: Memo, stores: Stores = starting_stores) -> Reign {
+  Reign { fate: 1, memo, stores }
+}
+
+pub fn with_vow(reign: Reign, vow: Vow?) -> Reign { Reign { ..reign, vow } }
+
+// The reign with a full bottle, and with stores that this season would leave at these amounts.
+pub fn on_the_brink(reign: Reign, left: Stores) -> Reign {
+  held = left.minus(reign.forecast())
+  (food, money, loyalty) = (max(held.food, 1), max(held.money, 1), max(held.loyalty, 1))
+  Reign { ..reign, dabs: bottle_size, stores: Stores { food, money, loyalty } }
+}
 
 test "the founding memo is obeyed, and upkeep is paid" {
   var reign = Reign(1)
@@ -37,12 +76,6 @@ test "the Office falls when a store reaches zero, even in the last season" {
 test "a year has four seasons" {
   expect season_of(1) == :spring and year_of(4) == 1 and year_of(5) == 2
   expect season_of(100) == :winter and year_of(100) == 25
-}
-
-const payee = Place { department: :payroll, part: :noun }
-
-fn reign_with(payee_word: Word) -> Reign {
-  Reign { fate: 1, memo: Memo {}.with_word(payee, payee_word) }
 }
 
 test "a word that is rescued at the last moment keeps its meaning" {
@@ -105,18 +138,6 @@ test "a revolt is called fatal at a loyalty of 40, and not at 41" {
   expect warning.contains("will end your reign") == (loyalty == 40)
 }
 
-// Every way that a word in this place can be about to turn.
-fn ripe_words(place: Place) -> List<Word> {
-  var words = List<Word>()
-  for sense in 0..4 {
-    for toward in place.look_alikes(sense) {
-      words.push(Word { sense, damage: Damage { toward, wear: 3 } })
-    }
-  }
-
-  words
-}
-
 test "two words of a sentence that turn at once share a row, which always fits its columns" {
   for department in Department.all {
     (verb, noun) = (Place { department, part: :verb }, Place { department, part: :noun })
@@ -160,9 +181,6 @@ test "a disaster is seen three copies ahead, and costs what the page then forete
   }
 }
 
-// The Wild rules this page.
-fn wild_page() -> Memo { with_errors(Memo {}, ["stag", "ram", "cows"], age: 12) }
-
 test "a vow counts a season under its own creed, from the one in which it is made" {
   (creed, seasons) = each((Creed.wild, 1), (Creed.faith, 0))
   var reign = Reign { fate: 1, memo: wild_page() }
@@ -205,93 +223,6 @@ test "a vow is kept if the hundredth season brings it to 70, unless that season 
   )
 }
 
-// The creeds whose vow this order would go against.
-fn creeds_wronged(reign: Reign, given: Advice) -> List<Creed> {
-  own = creed_at(reign.memo, given.place)
-  robbed = Creed.all.filter(creed => given.remedy is :restore and own == creed)
-  damage = reign.memo.word(given.place).damage else return robbed
-  heading = creed_at(reign.memo.with_word(given.place, Word { sense: damage.toward }), given.place)
-  robbed + Creed.all.filter(creed => own != creed and heading == creed)
-}
-
-test "a vow changes the deputy's advice just when it is in reach and the advice would wrong it" {
-  set_time_limit(120s)
-  var overruled = Set<Remedy>(), has_second_choice = false
-  for reign in positions(reigns: 2) {
-    usual = advice(reign)
-    for creed in Creed.all {
-      // These leave the vow with nothing to spare, just too late, and fulfilled.
-      barely = 70 - (101 - reign.copy_number)
-      for seasons in [max(barely, 0), barely - 1, 70].filter(count => count >= 0) {
-        given = advice(Reign { ..reign, vow: Vow { creed, seasons } })
-        is_bound = barely <= seasons < 70
-        if is_bound and usual is some(first) and creeds_wronged(reign, first).has(creed) {
-          expect given is none
-            or given is some(second) and not creeds_wronged(reign, second).has(creed)
-          overruled.add(first.remedy)
-          if given is not none { has_second_choice = true }
-        } else {
-          expect given == usual
-        }
-      }
-    }
-  }
-
-  expect overruled.size == 2 and has_second_choice
-}
-
-test "a vow binds the deputy even when only breaking it would save the Office" {
-  page = with_errors(Memo {}, ["stag", "cows"])
-  reign = Reign { fate: 1, memo: page, stores: Stores { food: 99, money: 5, loyalty: 99 } }
-  expect advice(reign)?.remedy == :restore
-  expect advice(Reign { ..reign, vow: Vow { creed: :wild } }) is none
-}
-
-test "an error that is wearing toward a creed is spared only by a vow to it that is in reach" {
-  jam = Place { department: :works, part: :noun }
-  page = with_errors(Memo {}, ["jam"]).smudged(jam, jam.sense_of("ram") else panic("no ram"))
-  reign = Reign { fate: 1, memo: page, stores: Stores { food: 5, money: 150, loyalty: 150 } }
-  expect advice(Reign { ..reign, vow: Vow { creed: :wild } }) is none
-
-  vow: Vow? = each(none, Vow { creed: :faith }, Vow { creed: :wild, seasons: 70 })
-  expect advice(Reign { ..reign, vow }) == Advice { remedy: :restore, place: jam }
-}
-
-// The reign with a full bottle, and with stores that this season would leave at these amounts.
-fn on_the_brink(reign: Reign, left: Stores) -> Reign {
-  held = left.minus(reign.forecast())
-  (food, money, loyalty) = (max(held.food, 1), max(held.money, 1), max(held.loyalty, 1))
-  Reign { ..reign, dabs: bottle_size, stores: Stores { food, money, loyalty } }
-}
-
-fn survives_enter(reign: Reign) -> Bool { left_alone(reign, 1).outcome is not :fell(_) }
-
-test "on the brink, no order of the deputy's makes a season fatal that was safe or was saved" {
-  set_time_limit(120s)
-  var orders_while_safe = 0, orders_since_saved = 0, orders_before_saving = 0
-  for position in positions(reigns: 1) {
-    for (food, money, loyalty) in [(1, 1, 1), (1, 1, 41), (-2, 1, 41), (1, -2, 1), (1, 1, -4)] {
-      var reign = on_the_brink(position, Stores { food, money, loyalty }), futile = 0
-      began_safe = survives_enter(reign)
-      while advice(reign) is some(given) {
-        was_safe = survives_enter(reign)
-        _ = reign.apply(given.remedy, given.place)
-        if was_safe {
-          expect survives_enter(reign)
-          if began_safe { orders_while_safe += 1 } else { orders_since_saved += 1 }
-        } else if not survives_enter(reign) {
-          futile += 1
-        }
-      }
-
-      if survives_enter(reign) { orders_before_saving += futile }
-    }
-  }
-
-  // The deputy still works in a safe season, and will take more than one order to save a fatal one.
-  expect orders_while_safe > 0 and orders_since_saved > 0 and orders_before_saving > 0
-}
-
 test "a revolt's warning foretells the end just when confirming it and pressing Enter brings it" {
   set_time_limit(120s)
   var ends = Set<Outcome>(), saved = 0, lost_anyway = 0, in_last_season = Set<Bool>()
@@ -322,11 +253,6 @@ test "a revolt's warning foretells the end just when confirming it and pressing 
   // Each store has run out, and a season that was fatal already has been both saved and lost.
   expect ends.size == 5 and saved > 0 and lost_anyway > 0 and in_last_season.size == 2
 }
-
-// How the chronicle ends its sentence on each disaster that it takes lightly.
-const trifles: List<Text> = [
-  "bottom drawers.", "a complaint.", "and departed.", "it died.", "second kettle.", "lozenges.",
-]
 
 test "a disaster is told as heavy just if it cost 20, or cost anything as its store ran out" {
   set_time_limit(120s)

@@ -50,3 +50,5 @@ pub fn left_alone(reign: Reign, seasons: Int) -> Reign {
 
   later
 }
+
+pub fn survives_enter(reign: Reign) -> Bool { left_alone(reign, 1).outcome is not :fell(_) }
