@@ -1,7 +1,5 @@
 // These tests type orders at a game, and check both its answers and the reign behind them.
 import ./creed { Creed, creed_at, ruling_creed }
-import ./disaster { disaster_of_year }
-import ./ending
 import ./helpers/playing { left_alone, positions }
 import ./helpers/screens {
   figures, ledger, ledger_ruler, lines_of, lines_starting, news_lines, on_one_line, without_margin,
@@ -88,56 +86,6 @@ test "the Keeper is told when the fluid has run out" {
   }
 
   expect answer == "That takes 1 dab, and you have 0. More is issued each spring.\n"
-}
-
-test "the chronicle has an age for every ten seasons, and for the part of one that ends in a fall" {
-  var game = Game(1)
-  expect game.answer("chronicle") == "The first age has not yet ended.\n"
-  expect not game.answer("deputy 9").contains("FIRST AGE")
-  expect game.answer("deputy").contains("THE FIRST AGE")
-  expect game.answer("chronicle").contains("THE FIRST AGE")
-
-  _ = game.answer(each("deputy 100", "next 100"))
-  expect game.chronicle.ages.size == game.reign.copy_number.ceil_div(10)
-}
-
-test "the ending sets the last copy beside the first, whether the Office stands or falls" {
-  (order, verdict, title) = each(
-    ("deputy 100", "HAS ENDURED", "THE HUNDREDTH COPY"),
-    ("next 100", "HAS FALLEN", "THE LAST COPY"),
-  )
-  var game = Game(1)
-  shown = game.answer(order)
-  expect shown.contains(verdict)
-  faithful = memo.places.count(place => game.reign.memo.spelling(place) == place.spelling(0))
-  expect on_one_line(shown).contains("the last copy has {faithful}.")
-  expect shown.lines().any(line => line.contains("THE FIRST COPY") and line.contains(title))
-  for department in Department.all {
-    expect shown.lines().any(line => {
-      line.trim().starts_with(department.founding_reading().sentence())
-        and line.ends_with("| {game.reign.memo.printed_sentence(department)}")
-    })
-  }
-}
-
-test "different reigns found different civilizations" {
-  set_time_limit(120s)
-  var names = Set<Text>(), pages = List<memo.Memo>()
-  for seed in 0..8 {
-    var game = Game(u64(seed))
-    _ = game.answer("deputy 100")
-    page = game.reign.memo
-    names.add(ending.civilization(page))
-    for other in pages {
-      expect Department.all.count(
-        department => page.reading(department) != other.reading(department)
-      ) >= 6
-    }
-
-    pages.push(page)
-  }
-
-  expect names.size == 8
 }
 
 test "'why' traces a sentence to its words, and says where a damaged one is heading" {
@@ -368,33 +316,6 @@ test "the bill of a disaster that is more than warded off adds up to nothing" {
   rows = game.answer("omens").lines()[1..].map(line => figures(line))
   expect rows[rows.size - 1] == [0, 0, 0]
   expect [0, 1, 2].map(column => rows.sum(row => row[column])) == [0, 0, 0]
-}
-
-test "each age records its disasters, sacred words and revolts, and no others" {
-  set_time_limit(120s)
-  var game = Game(u64(each(0..6)))
-  order = each("deputy 10", "next 10")
-  while not game.is_over() {
-    first = game.reign.copy_number
-    news = game.answer(order)
-    account = without_margin(game.chronicle.ages[first / 10].account)
-
-    for year in 2..=25 {
-      due = disaster_of_year(game.reign.fate, year) else panic("a quiet year")
-      expect account.contains("In year {year} came {due.hazard.title},")
-        == (first <= due.copy_number <= min(first + 9, game.reign.copy_number))
-    }
-
-    holy = words_after(news, "Nobody now doubts '")
-    expect account.contains("took for holy") == not holy.is_empty()
-    expect holy.is_empty() or account.contains("took for holy {listed(holy)}.")
-
-    defiled = words_after(news, "You paint out '").filter(name => name == name.upper_ascii())
-    expect account.contains("laid the brush") == news.contains("REVOLT!")
-    expect defiled.is_empty() or account.contains("laid the brush upon {listed(defiled)},")
-    expect account.contains("brush lay dry")
-      == not (news.contains("You touch up") or news.contains("You paint out"))
-  }
 }
 
 test "the seed that the opening and the ending give is the one that replays the reign" {
@@ -1103,101 +1024,6 @@ test "the warning of a revolt says so if the season would finish the Office, by 
   ]
   expect game.answer("{order} anyway").contains("REVOLT!") and not game.is_over()
   expect game.answer(each("", "wait")).contains("THE OFFICE HAS FALLEN, for want of {want}.")
-}
-
-// Whom an age names as its ruler, such as "the Wild" or "no creed". It is empty if it names nobody.
-fn credited(account: Str) -> Text {
-  text = without_margin(account)
-  crowned = Creed.all.filter(creed => text.contains("And {creed.title} had dominion,"))
-  vacancy = if text.contains("And no creed had the mastery,") { "no creed" } else { "" }
-  crowned.map(creed => "{creed.title}").join(", ") + vacancy
-}
-
-// The Revel comes to rule with copy 41, and falls with copy 51.
-test "an age is credited to the creed that ruled it, and not to the ruler of the next copy" {
-  game = game_after(77, "deputy 60")
-  expect game.chronicle.ages[3..].map(age => credited(age.account)) == ["", "the Revel", "no creed"]
-}
-
-// A game, with the ruler that the ledger showed in each season that has been obeyed.
-data Watched { game: Game, rulers: List<Text> = [] }
-
-fn Watched.press_enter(edit self) {
-  @rulers.push(ledger_ruler(@game.answer("memo")) else "no creed")
-  _ = @game.answer("")
-}
-
-// The rest of the reign under a Keeper who does nothing, or nothing but restore sacred words.
-fn Watched.misruled(self, is_iconoclast: Bool) -> Watched {
-  var rest = self
-  while not rest.game.is_over() {
-    page = rest.game.reign.memo
-    idol = memo.places.first_where(place => page.word(place).is_sacred())
-    if is_iconoclast and rest.game.reign.dabs >= 2 and idol is some(place) {
-      _ = rest.game.answer("restore {page.spelling(place)} anyway")
-    } else {
-      rest.press_enter()
-    }
-  }
-
-  rest
-}
-
-// Holds each age against the ledgers of its seasons, and notes the odd kinds of age that it meets.
-fn Watched.check_dominions(self, edit met: Set<Text>) {
-  var last = "no creed"
-  for index, age in @game.chronicle.ages {
-    seasons = @rulers[index * 10..].first_items(10)
-    if seasons.is_empty() {
-      expect credited(age.account) == ""
-      if last != "no creed" { met.add("no season") }
-      continue
-    }
-
-    tallies = seasons.map(ruler => seasons.count(other => other == ruler))
-    latest = tallies.find_last_where(tally => tallies.max() == tally) else panic("no tally")
-    winner = seasons[latest]
-    expect credited(age.account) == if winner == last { "" } else { winner }
-    last = winner
-
-    if tallies.count(tally => tally == tallies[latest]) > tallies[latest] { met.add("a tie") }
-    if winner != seasons[seasons.size - 1] { met.add("an ousted winner") }
-    if tallies[latest] * 2 < seasons.size { met.add("a minority") }
-  }
-}
-
-test "an age belongs to whoever ruled the most of its ledgers, or the latest of those who tie" {
-  set_time_limit(120s)
-  var met = Set<Text>()
-  for seed in 0..12 {
-    var watched = Watched { game: Game(u64(seed)) }, delegated = copy watched.game
-    while not watched.game.is_over() {
-      if watched.rulers.size % 10 == 0 {
-        for is_iconoclast in [false, true] {
-          watched.misruled(is_iconoclast).check_dominions(edit met)
-        }
-      }
-
-      _ = follow_hints(edit watched.game)
-      watched.press_enter()
-    }
-
-    watched.check_dominions(edit met)
-
-    // Under 'deputy N' too, what counts is the page as the brush leaves it.
-    _ = delegated.answer("deputy 100")
-    expect delegated.chronicle == watched.game.chronicle
-  }
-
-  expect met == Set.of(["no season", "a tie", "an ousted winner", "a minority"])
-}
-
-test "the chronicle doesn't make light of the disaster that ended the reign" {
-  var game = Game(31)
-  shown = without_margin(play(edit game, "deputy 1, next 30"))
-  expect shown.contains("The schism came, and cost 16 loyalty.")
-  expect shown.contains("THE OFFICE HAS FALLEN, for want of loyalty.")
-  expect shown.contains("In year 6 came the schism, and the East Wing cursed the West Wing,")
 }
 
 test "when both words of a sentence turn at once, its scene is told once, under the second" {

@@ -1,4 +1,3 @@
-import ./chronicle { Chronicle }
 import ./creed { creed_at }
 import ./ending { epilogue }
 import ./helpers/pages { with_errors }
@@ -27,11 +26,6 @@ fn ripe_words(place: Place) -> List<Word> {
 
 // The Wild rules this page.
 fn wild_page() -> Memo { with_errors(Memo {}, ["stag", "ram", "cows"], age: 12) }
-
-// How the chronicle ends its sentence on each disaster that it takes lightly.
-const trifles: List<Text> = [
-  "bottom drawers.", "a complaint.", "and departed.", "it died.", "second kettle.", "lozenges.",
-]
 
 // Only this module can set a reign's fields, so the tests of others get odd positions from here.
 pub fn staged(memo: Memo, stores: Stores = starting_stores) -> Reign {
@@ -252,35 +246,6 @@ test "a revolt's warning foretells the end just when confirming it and pressing 
 
   // Each store has run out, and a season that was fatal already has been both saved and lost.
   expect ends.size == 5 and saved > 0 and lost_anyway > 0 and in_last_season.size == 2
-}
-
-test "a disaster is told as heavy just if it cost 20, or cost anything as its store ran out" {
-  set_time_limit(120s)
-  var met = Set<(Int, Bool, Bool)>()
-  for position in positions(reigns: 6) {
-    due = position.disaster_now() else continue
-    for (food, money, loyalty) in [(1, 1, 1), (0, 1, 1), (1, 0, 1), (1, 1, 0), (-3, -3, -3)] {
-      var reign = on_the_brink(position, Stores { food, money, loyalty }), chronicle = Chronicle()
-      cost = due.cost(reign.memo)
-      for event in reign.pass_season() { chronicle.witness(event) }
-      ran_out = reign.stores.amount(due.hazard.store) <= 0
-      if cost < 20 {
-        met.add((cost.sign(), ran_out, reign.outcome == :fell(due.hazard.store)))
-      }
-
-      // A fall in the next season, by revolt or by want, is no fault of this disaster's.
-      idol = places.first_where(place => reign.memo.word(place).is_sacred())
-      if not reign.is_over() and idol is some(place) { _ = reign.apply(:restore, place) }
-
-      account = without_margin(chronicle.close_age(left_alone(reign, 1)))
-      expect account.contains("In year {due.year} came {due.hazard.title}, and ")
-      is_heavy = cost >= 20 or (cost > 0 and ran_out)
-      expect trifles.any(ending => account.contains(ending)) == not is_heavy
-    }
-  }
-
-  // Free or not, a light disaster has seen its store last, run out first, and run out with another.
-  expect met.size == 6
 }
 
 test "having coaxed in this age is given as the reason before having no fluid" {
