@@ -61,7 +61,7 @@ fn is_against_vow(reign: Reign, remedy: Remedy, place: Place) -> Bool {
 // The best use of the brush just now, or none if the page is best left to ripen.
 pub fn advice(reign: Reign) -> Advice? {
   require not reign.is_over()
-  claim if result is some(given) { reign.refusal(given.remedy, given.place) is none }
+  claim if result is some(given) { reign.remedy_refusal(given.remedy, given.place) is none }
   claim if result is some(given) { respects_vow(reign, given) }
 
   // If the Office would get through this season, it still would after the order.
@@ -121,7 +121,7 @@ proof fn order_is_as_it_looks(reign: Reign, given: Advice) {
 
 fn best_order(reign: Reign, omens: [Disaster]) -> Advice? {
   require not reign.is_over()
-  claim if result is some(given) { reign.refusal(given.remedy, given.place) is none }
+  claim if result is some(given) { reign.remedy_refusal(given.remedy, given.place) is none }
   claim if result is some(given) { respects_vow(reign, given) }
   claim if looks_safe(reign, omens) and result is some(given) {
     reign.after_brush(given.remedy, given.place) is some(mended) and looks_safe(mended, omens)

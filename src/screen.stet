@@ -6,8 +6,8 @@ import ./memo { Memo, Part, Place, places }
 import ./paths { Opening }
 import ./prose { listed, paragraph }
 import ./reign {
-  CoaxRefusal, Event, Refusal, Reign, Remedy, VowRefusal, dabs_to_coax, last_copy, revolt_cost,
-  season_of, upkeep, year_of,
+  CoaxRefusal, Event, Reign, Remedy, RemedyRefusal, VowRefusal, dabs_to_coax, last_copy,
+  revolt_cost, season_of, upkeep, year_of,
 }
 import ./scenes { scene }
 import ./stores { Store, Stores, signed }
@@ -180,7 +180,7 @@ fn shortage(reign: Reign, price: Int) -> Text {
   "That takes {dabs(price)}, and you have {reign.dabs}. More is issued each spring."
 }
 
-pub fn refusal(reign: Reign, remedy: Remedy, place: Place, reason: Refusal) -> Text {
+pub fn refusal(reign: Reign, remedy: Remedy, place: Place, reason: RemedyRefusal) -> Text {
   name = reign.memo.spelling(place)
   paragraph(match reason {
     :not_damaged if reign.memo.word(place).is_error() =>

@@ -35,7 +35,8 @@ pub fn positions(reigns: Int) -> List<Reign> {
 // The reign after some use of the brush, if that is allowed and the Office outlives it.
 fn meddled(reign: Reign, edit rng: random.Rng) -> Reign? {
   remedy = try rng.choice(Remedy.all)
-  place = try rng.choice(places.filter(each_place => reign.refusal(remedy, each_place) is none))
+  place =
+    try rng.choice(places.filter(each_place => reign.remedy_refusal(remedy, each_place) is none))
   var changed = reign
   _ = changed.apply(remedy, place) catch _ { panic("it was allowed") }
   if changed.is_over() { none } else { changed }
