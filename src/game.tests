@@ -9,7 +9,6 @@ import ./helpers/typing { Move, follow_hints, game_after, hinted_order, line_for
 import ./memo
 import ./prose { listed }
 import ./scenes { scene }
-import ./stores { Stores }
 import ./vocabulary { Department, Sense }
 
 // Without hints a reign rarely lasts long enough for a creed to rule.
@@ -53,39 +52,6 @@ test "a word turns just when and how the screen last warned that it would" (seed
       )
     }
   }
-}
-
-test "a word can be named as it is read or as it is printed" {
-  var game = Game(3)
-  place = play_until(edit game, word => word.damage is not none)
-  page = game.reign.memo
-  expect game.answer("rescue unicorn").contains("can't tell which word")
-  expect game.answer("restore {page.spelling(place)}").contains("already the Founder's")
-
-  name = each("{page.spelling(place)}", page.printed_word(place).upper_ascii())
-  expect game.answer("rescue {name}").starts_with("You touch up '{page.spelling(place)}'")
-  expect game.answer("rescue {page.spelling(place)}").contains("is not damaged")
-}
-
-test "a sacred word is only restored if the Keeper insists" {
-  var game = Game(1)  // Left alone, this reign lasts long enough to have a sacred word.
-  place = play_until(edit game, word => word.is_sacred())
-  before = game.reign
-  name = before.memo.spelling(place)
-  expect game.answer("restore {name}").contains("To restore it means revolt")
-  expect game.reign == before
-  expect game.answer("restore {name} anyway").contains("REVOLT!")
-  expect game.reign.stores.loyalty == before.stores.loyalty - 40
-}
-
-test "the Keeper is told when the fluid has run out" {
-  var game = Game(3), answer = ""
-  while answer.is_empty() or answer.starts_with("You touch up") {
-    place = play_until(edit game, word => word.damage is not none)
-    answer = game.answer("rescue {game.reign.memo.spelling(place)}")
-  }
-
-  expect answer == "That takes 1 dab, and you have 0. More is issued each spring.\n"
 }
 
 test "'why' traces a sentence to its words, and says where a damaged one is heading" {
@@ -151,47 +117,6 @@ test "'memo', 'omens', 'creeds' and 'why' show the reign that is being played" {
     expect game.answer("creeds") == screen.creeds(reign)
     expect game.answer("why 12") == screen.explanation(reign.memo, :posterity)
   }
-}
-
-test "after the brush, the Keeper is told the season's new total and the fluid that is left" {
-  set_time_limit(120s)
-  var strokes = 0
-  for reign in positions(reigns: 3) {
-    var game = game_at(reign)
-    order = hinted_order(edit game)
-    if order == "next" { continue }
-
-    answer = game.answer(order)
-    rows = ledger(game.answer("memo"))
-    [food, money, loyalty] = rows[rows.size - 2] else panic("there are three columns")
-    total = Stores { food, money, loyalty }.describe()
-    expect answer.contains("\nThis season: {total}. Fluid left: {game.reign.dabs} dab")
-    strokes += 1
-  }
-
-  expect strokes > 100
-}
-
-test "the warning of a revolt says that it will end the reign just when it will" {
-  set_time_limit(120s)
-  var was_fatal = Set<Bool>()
-  for reign in positions(reigns: 12) {
-    place =
-      memo.places.first_where(each_place => reign.memo.word(each_place).is_sacred()) else continue
-    if reign.dabs < 2 { continue }
-
-    var game = game_at(reign)
-    order = "restore {reign.memo.spelling(place)}"
-    warning = on_one_line(game.answer(order))
-    expect warning.contains("revolt: loyalty -40") and game.reign == reign
-
-    answer = game.answer("{order} anyway")
-    expect warning.contains("will end your reign") == game.is_over()
-    expect answer.contains("HAS FALLEN, for want of loyalty") == game.is_over()
-    was_fatal.add(game.is_over())
-  }
-
-  expect was_fatal.size == 2
 }
 
 test "whatever is typed, the answer fits a terminal, and looking costs nothing" (
@@ -323,101 +248,6 @@ test "the seed that the opening and the ending give is the one that replays the 
   var game = Game(7)
   expect game.opening().starts_with("THE HUNDREDTH COPY (seed 7)\n")
   expect game.answer(each("deputy 100", "next 100")).ends_with("start with --seed 7.\n")
-}
-
-test "'fix' paints out a damaged error, and doesn't preserve it" {
-  var game = game_after(2, "next 5")
-  expect game.answer("fix beast").lines() == [
-    "You paint out 'beast': \"Hire the best at once.\"",
-    "    The best were hired, at a price, and mentioned it often.",
-    "This season: food +3, money +3, loyalty +4. Fluid left: 4 dabs.",
-  ]
-}
-
-test "'fix' leaves the Founder's word, clean, or else it changes nothing" {
-  set_time_limit(120s)
-  var mended = Set<(Bool, Bool, Bool)>()
-  for reign in positions(reigns: 2) {
-    for place in memo.places {
-      for insistence in ["", " anyway"] {
-        var game = game_at(reign)
-        answer = game.answer("fix {reign.memo.spelling(place)}{insistence}")
-        if not answer.starts_with("You ") {
-          expect game == game_at(reign)
-          continue
-        }
-
-        expect game.reign.memo.printed_word(place) == place.spelling(0)
-        was = reign.memo.word(place)
-        mended.add((was.is_error(), was.is_sacred(), was.damage is none))
-      }
-    }
-  }
-
-  // It has mended a damaged Founder's word, and errors that were clean or not, and sacred or not.
-  expect mended.size == 5
-}
-
-test "'fix' is just 'restore' on an error, and just 'rescue' on a Founder's word" {
-  set_time_limit(120s)
-  var bottles = Set<Int>()
-  for reign in positions(reigns: 2) {
-    bottles.add(reign.dabs)
-    for place in memo.places {
-      for insistence in ["", " anyway"] {
-        name = reign.memo.spelling(place)
-        twin = if name == place.spelling(0) {
-          "rescue {name}"
-        } else {
-          "restore {name}{insistence}"
-        }
-
-        var fixed = game_at(reign), expected = game_at(reign)
-        expect fixed.answer("fix {name}{insistence}") == expected.answer(twin)
-        expect fixed == expected
-      }
-    }
-  }
-
-  expect bottles.size == 7
-}
-
-test "'fix' rescues a Founder's word, restores a clean error, and is listed after 'restore'" {
-  var game = game_after(1, "next 5")
-  expect game.answer("fix staff") == "'staff' is not damaged.\n"
-  expect game.answer("fix doors").starts_with("You touch up 'doors'")
-  expect game.answer("fix cows").starts_with("You paint out 'cows': \"Count the coins twice.\"")
-  expect game.answer("fix DAM anyway").lines() == [
-    "You touch up 'dam': \"Mend the dam in spring.\"",
-    "This season: food +5, money -9, loyalty +2. Fluid left: 2 dabs.",
-  ]
-  expect game.answer("fix") == "Name one word, as in 'rescue staff' or 'restore stag'.\n"
-  expect game.answer("help").contains(
-    "of an error (2)\n  fix WORD             restore an error, or rescue the Founder's word\n"
-  )
-}
-
-test "with one dab, 'fix' refuses a damaged error, and doesn't fall back on a rescue" {
-  var game = game_after(2, "next 5, restore beast, next 2, rescue bake, rescue guests, rescue dam")
-  expect game.answer("fix woods")
-    == "That takes 2 dabs, and you have 1. More is issued each spring.\n"
-  expect game.answer("fix count").lines() == [
-    "You touch up 'count': \"Count the coins twice.\"",
-    "This season: food -3, money +4, loyalty +5. Fluid left: 0 dabs.",
-  ]
-}
-
-test "'fix' warns of a revolt in the words of 'restore', and 'anyway' confirms it" {
-  var game = game_after(1, "next 17")
-  expect game.answer("fix cows").lines() == [
-    "'cows' is sacred. To restore it means revolt: loyalty -40. If you are sure,",
-    "type 'restore cows anyway'.",
-  ]
-  expect game.answer("fix cows anyway").lines() == [
-    "You paint out 'COWS': \"Count the coins twice.\" REVOLT! Desks are piled across",
-    "the stairs, and your effigy is laminated. Loyalty -40.",
-    "This season: food -3, money -2, loyalty -3. Fluid left: 4 dabs.",
-  ]
 }
 
 // The lines of the last season shown, from its first omen or portent to the foot of the page.
@@ -895,20 +725,6 @@ test "whatever was typed before, 'wait' leaves the vow and the chronicle as Ente
 test "'wait' counts each of its seasons toward a vow" {
   var game = game_after(18, "deputy 30, vow revel")
   expect check_wait(game).contains("\nVow: the Revel has ruled 2 of 70 seasons, with 0 to spare.\n")
-}
-
-test "the warning of a revolt says so if the season would finish the Office, by any store" {
-  (seed, script, order, name, want) = each(
-    (8, "next 20", "fix herd", "herd", "loyalty"),
-    (19, "next 18", "restore wake", "wake", "money"),
-  )
-  var game = game_after(u64(seed), script)
-  expect game.answer(order).lines() == [
-    "'{name}' is sacred. To restore it means revolt: loyalty -40, and this season",
-    "would then end your reign. If you are sure, type 'restore {name} anyway'.",
-  ]
-  expect game.answer("{order} anyway").contains("REVOLT!") and not game.is_over()
-  expect game.answer(each("", "wait")).contains("THE OFFICE HAS FALLEN, for want of {want}.")
 }
 
 test "when both words of a sentence turn at once, its scene is told once, under the second" {

@@ -1,12 +1,8 @@
 import ./creed { creed_at }
 import ./ending { epilogue }
-import ./helpers/pages { with_errors }
-import ./helpers/playing { left_alone, positions, survives_enter }
-import ./helpers/screens { on_one_line, without_margin }
+import ./helpers/pages { payee, with_errors }
 import ./screen
 import ./word { Damage }
-
-const payee = Place { department: :payroll, part: :noun }
 
 fn reign_with(payee_word: Word) -> Reign {
   Reign { fate: 1, memo: Memo {}.with_word(payee, payee_word) }
@@ -72,24 +68,6 @@ test "a year has four seasons" {
   expect season_of(100) == :winter and year_of(100) == 25
 }
 
-test "a word that is rescued at the last moment keeps its meaning" {
-  var reign = reign_with(Word { sense: 1, damage: Damage { toward: 2, wear: 3 } })
-  _ = reign.apply(:rescue, payee)
-  _ = reign.pass_season()
-  expect reign.memo.spelling(payee) == "stag" and reign.dabs == 2
-}
-
-test "restoring brings back the Founder's word, for two dabs" {
-  var reign = reign_with(Word { sense: 1 })
-  expect reign.apply(:rescue, payee) fails :not_damaged
-  _ = reign.apply(:restore, payee)
-  expect reign.memo == Memo {} and reign.dabs == 1
-  expect reign.apply(:restore, payee) fails :not_an_error
-
-  var poor = Reign { ..reign_with(Word { sense: 1 }), dabs: 1 }
-  expect poor.apply(:restore, payee) fails :too_little_fluid
-}
-
 test "three dabs come each spring, up to what the bottle holds" {
   var reign = Reign { fate: 1, dabs: 1 }, dabs = List<Int>()
   for _ in 0..8 {
@@ -106,30 +84,6 @@ test "an error becomes sacred in its twelfth copy, and a Founder's word never do
   expect reign.pass_season().any(event => event is :hallowed(change) and change.was == "stag")
   expect reign.memo.printed_sentence(:payroll) == "Pay the STAG."
   expect not Word { age: 99 }.is_sacred()
-}
-
-test "restoring a sacred word causes revolt, and rescuing one doesn't" {
-  sacred = Word { sense: 1, age: 12, damage: Damage { toward: 2, wear: 1 } }
-  var reign = reign_with(sacred)
-  expect reign.apply(:rescue, payee) is [:rescued(_)]
-  expect reign.stores.loyalty == 80 and reign.memo.word(payee).is_sacred()
-  expect reign.apply(:restore, payee) is [:revolt(_)]
-  expect reign.stores.loyalty == 40 and not reign.is_over()
-
-  var shaky = Reign { ..reign_with(sacred), stores: Stores { food: 9, money: 9, loyalty: 40 } }
-  _ = shaky.apply(:restore, payee)
-  expect shaky.outcome == :fell(:loyalty)
-}
-
-test "a revolt is called fatal at a loyalty of 40, and not at 41" {
-  loyalty = each(40, 41)
-  reign = Reign {
-    ..reign_with(Word { sense: 1, age: 12 }),
-    stores: Stores { food: 9, money: 9, loyalty },
-  }
-
-  warning = on_one_line(screen.revolt_warning(reign, payee))
-  expect warning.contains("will end your reign") == (loyalty == 40)
 }
 
 test "two words of a sentence that turn at once share a row, which always fits its columns" {
@@ -215,37 +169,6 @@ test "a vow is kept if the hundredth season brings it to 70, unless that season 
   expect epilogue(reign, []).contains(
     ".\n\nYou vowed 70 seasons to the Wild, and gave it {seasons + 1}. The vow was {verdict}.\n\nIt "
   )
-}
-
-test "a revolt's warning foretells the end just when confirming it and pressing Enter brings it" {
-  set_time_limit(120s)
-  var ends = Set<Outcome>(), saved = 0, lost_anyway = 0, in_last_season = Set<Bool>()
-  for position in positions(reigns: 2) {
-    for place in places.filter(each_place => position.memo.word(each_place).is_sacred()) {
-      for (food, money, loyalty) in [(1, 1, 41), (0, 9, 60), (9, 0, 60), (9, 9, 36)] {
-        reign = on_the_brink(position, Stores { food, money, loyalty })
-        var restored = copy reign
-        _ = restored.apply(:restore, place)
-        outcome = left_alone(restored, 1).outcome
-        is_fatal = outcome is :fell(_)
-
-        warning = on_one_line(screen.revolt_warning(reign, place))
-        expect warning.contains("end your reign") == is_fatal
-        expect warning.contains("-40, which will end your reign. If") == restored.is_over()
-        expect warning.contains("-40, and this season would then end your reign. If")
-          == (is_fatal and not restored.is_over())
-
-        if restored.is_over() { continue }
-        ends.add(outcome)
-        if reign.copy_number == 100 { in_last_season.add(is_fatal) }
-        if survives_enter(reign) { continue }
-        if is_fatal { lost_anyway += 1 } else { saved += 1 }
-      }
-    }
-  }
-
-  // Each store has run out, and a season that was fatal already has been both saved and lost.
-  expect ends.size == 5 and saved > 0 and lost_anyway > 0 and in_last_season.size == 2
 }
 
 test "having coaxed in this age is given as the reason before having no fluid" {

@@ -1,6 +1,6 @@
 // These tests read the text that a player reads, and hold it against what really happens.
 import ./disaster { Disaster, Hazard }
-import ./helpers/pages { with_errors }
+import ./helpers/pages { payee, with_errors }
 import ./helpers/playing { left_alone, positions }
 import ./helpers/screens {
   amounts, between, column_totals, figures, lines_of, lines_starting, on_one_line, row_starting,
@@ -320,7 +320,6 @@ test "each row of the ledger is its own sentence's, and their sum is what the se
 }
 
 test "'why' says when an error is sacred, and whose word it is turning into" {
-  payee = Place { department: :payroll, part: :noun }
   for (age, status) in [(11, "may become"), (12, "is")] {
     page = Memo {}.with_word(payee, Word { sense: 1, age, damage: Damage { toward: 2, wear: 1 } })
     expect explanation(page, :payroll).ends_with(

@@ -1,5 +1,5 @@
 // Helps tests to set up a page.
-import ../memo { Memo, places }
+import ../memo { Memo, Place, places }
 import ../word { Word }
 
 // Writes each of these words in the place where it belongs.
@@ -15,3 +15,6 @@ pub fn with_errors(page: Memo, spellings: [Str], age: Size = 0) -> Memo {
 
   changed
 }
+
+// The place of 'staff', which can wear into 'stag' (1) and 'stars' (2).
+pub const payee = Place { department: :payroll, part: :noun }
