@@ -52,7 +52,7 @@ fn worry(reign: Reign, omens: [Disaster]) -> Int {
 // it.
 fn is_against_vow(reign: Reign, remedy: Remedy, place: Place) -> Bool {
   vow = reign.vow else return false
-  if reign.vow_standing() is not some(:in_reach(_)) { return false }
+  if reign.vow_progress() is not some(:in_reach(_)) { return false }
 
   if creed_at(reign.memo, place) == vow.creed { return remedy is :restore }
   creed_at(reign.memo.ripened(damaged_copies), place) == vow.creed

@@ -6,11 +6,10 @@ import ./helpers/playing { positions, survives_enter }
 import ./helpers/screens { amounts, between, row_starting, words_after }
 import ./helpers/typing { follow_hints, game_after, hinted_order }
 import ./memo { Memo, Part }
-import ./reign { on_the_brink, staged, with_vow }
+import ./reign { Vow, on_the_brink, staged, with_vow }
 import ./screen
 import ./stores { Stores }
 import ./vocabulary { Department, Sense, capitalized }
-import ./vow { Vow }
 import ./word { Damage }
 
 fn sense_among(place: Place, words: [Str]) -> Sense {

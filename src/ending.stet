@@ -3,11 +3,10 @@ import ./chronicle { Age, emblem }
 import ./creed { Creed, ranked_creeds, ruling_creed }
 import ./memo { Memo }
 import ./prose { listed, page_width, paragraph }
-import ./reign { Reign, last_copy }
+import ./reign { Reign, last_copy, seasons_vowed }
 import ./scenes { scene }
 import ./stores { Store }
 import ./vocabulary { Department }
-import ./vow { seasons_vowed }
 
 table polity(creed: Creed) -> Str {
   :wild  => "Wilderness"

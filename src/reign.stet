@@ -1,12 +1,11 @@
 // The rules of a reign: each season the Office obeys the page, and then the page is copied.
-part reign/brush
+part reign/brush, reign/vow
 
 import ./creed { Creed, ruling_creed, smudges_unseat_nobody }
 import ./disaster { Disaster, disaster_of_year }
 import ./memo { Memo, Place, changed_fairly, copier_luck, places, ran_its_course, wore_gradually }
 import ./stores { Store, Stores }
 import ./vocabulary { Department, Reading, Sense }
-import ./vow { Standing, Vow, seasons_vowed }
 import ./word { Damage, Word, can_be_misread, damaged_copies }
 
 pub const last_copy = 100
@@ -65,8 +64,6 @@ pub type Event =
   | vowed(Creed)
   | coaxed(Coaxing)
 
-pub type VowRefusal = already_vowed(Creed) | too_late
-
 pub type CoaxRefusal =
   | sacred
   | damaged
@@ -95,7 +92,7 @@ pub type Reign {
 
   // Once it is too late for a vow, nothing brings it back.
   claim every method {
-    if (old self).vow_standing() is some(:too_late) { @vow_standing() is some(:too_late) }
+    if (old self).vow_progress() is some(:too_late) { @vow_progress() is some(:too_late) }
   }
 
 pub fn Reign.new(fate: u64) -> Reign {
@@ -272,38 +269,6 @@ fn page_events(before: Memo, after: Memo) -> List<Event> {
 fn succession(before: Memo, after: Memo) -> List<Event> {
   ruler = ruling_creed(after)
   if ruler == ruling_creed(before) { [] } else { [:new_ruler(ruler)] }
-}
-
-pub fn Reign.make_vow(edit self, creed: Creed) -> Event {
-  require not @is_over()
-  claim succeeds == (old @vow is none and @copy_number <= 31)
-  claim self == if fails { old self } else { Reign { ..old self, vow: Vow { creed, seasons: 0 } } }
-
-  if @vow is some(made) { fail VowRefusal.already_vowed(made.creed) }
-  if @seasons_left() < seasons_vowed { fail VowRefusal.too_late }
-  @vow = Vow { creed }
-  :vowed(creed)
-}
-
-pub fn Reign.vow_standing(self) -> Standing? {
-  claim (result is none) == (@vow is none)
-  claim if @vow is some(vow) and not @is_over() {
-    spare = (101 - @copy_number) - (70 - vow.seasons)
-    match result {
-      some(:in_reach(to_spare)) => vow.seasons < 70 and to_spare == spare and spare >= 0
-      some(:too_late) => spare < 0
-      else => vow.seasons >= 70
-    }
-  }
-
-  @vow?.standing(@seasons_left())
-}
-
-pub fn Reign.has_kept_vow(self) -> Bool {
-  claim result == (@outcome is :survived and @vow is some(vow) and vow.seasons >= 70)
-  claim not (result and @vow_standing() is some(:too_late))
-
-  @outcome is :survived and @vow_standing() is some(:fulfilled)
 }
 
 // Why a word can't be coaxed this way, even with a dab and the age's coax in hand. `toward` is none

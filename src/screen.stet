@@ -7,12 +7,11 @@ import ./paths { Opening }
 import ./prose { listed, paragraph }
 import ./reign {
   CoaxRefusal, Event, Reign, Remedy, RemedyRefusal, VowRefusal, dabs_to_coax, last_copy,
-  revolt_cost, season_of, upkeep, year_of,
+  revolt_cost, season_of, seasons_vowed, upkeep, year_of,
 }
 import ./scenes { scene }
 import ./stores { Store, Stores, signed }
 import ./vocabulary { Department, capitalized }
-import ./vow { seasons_vowed }
 import ./word { damaged_copies, sacred_age }
 
 const label_width = 54
@@ -51,13 +50,13 @@ pub fn season(reign: Reign) -> Text {
   out += change_row("This season", reign.forecast())
   out += row("In store", store => "{reign.stores.amount(store)}")
   out += wearing(reign) + "\n" + looming(reign) + portents(reign) + nearly_sacred(reign)
-  out + vow_progress(reign) + "Correction fluid: {dabs(reign.dabs)}.\n"
+  out + vow_line(reign) + "Correction fluid: {dabs(reign.dabs)}.\n"
 }
 
-fn vow_progress(reign: Reign) -> Text {
+fn vow_line(reign: Reign) -> Text {
   vow = reign.vow else return ""
   tally = "Vow: {vow.creed.title} has ruled {vow.seasons} of {seasons_vowed} seasons"
-  match vow.standing(reign.seasons_left()) {
+  match vow.progress(reign.seasons_left()) {
     :in_reach(to_spare) => "{tally}, with {to_spare} to spare.\n"
     :too_late => "{tally}. It is too late.\n"
     :fulfilled => "{tally}. Now endure.\n"
@@ -270,12 +269,12 @@ pub fn explanation(page: Memo, department: Department) -> Text {
     out += "This reading makes {hazard.title} cost {cost.abs()} {if cost > 0 { "more" } else { "less" }}.\n"
   }
 
-  for part in Part.all { out += standing(page, Place { department, part }) }
+  for part in Part.all { out += allegiance(page, Place { department, part }) }
   out
 }
 
 // Says which creed a word belongs to, and which it would belong to if it were left to turn.
-fn standing(page: Memo, place: Place) -> Text {
+fn allegiance(page: Memo, place: Place) -> Text {
   (word, name) = (page.word(place), page.spelling(place))
   var out = ""
   if creed_at(page, place) is some(creed) {
