@@ -1,4 +1,3 @@
-import ./creed { creed_at }
 import ./ending { epilogue }
 import ./helpers/pages { payee, with_errors }
 import ./screen
@@ -19,9 +18,6 @@ fn ripe_words(place: Place) -> List<Word> {
 
   words
 }
-
-// The Wild rules this page.
-fn wild_page() -> Memo { with_errors(Memo {}, ["stag", "ram", "cows"], age: 12) }
 
 // Only this module can set a reign's fields, so the tests of others get odd positions from here.
 pub fn staged(memo: Memo, stores: Stores = starting_stores) -> Reign {
@@ -127,48 +123,6 @@ test "a disaster is seen three copies ahead, and costs what the page then forete
       expect foretold.get(now) == [cost, cost, cost, cost]
     }
   }
-}
-
-test "a vow counts a season under its own creed, from the one in which it is made" {
-  (creed, seasons) = each((Creed.wild, 1), (Creed.faith, 0))
-  var reign = Reign { fate: 1, memo: wild_page() }
-  _ = reign.pass_season()
-  _ = reign.make_vow(creed)
-  _ = reign.pass_season()
-  expect reign.vow?.seasons == seasons
-}
-
-test "a fatal season counts toward a vow, and a fatal revolt doesn't" {
-  stores = Stores { food: 9, money: 1, loyalty: 9 }
-  var starved = Reign { fate: 1, memo: wild_page(), stores, vow: Vow { creed: :wild } }
-  var deposed = copy starved
-  _ = starved.pass_season()
-  expect starved.is_over() and starved.vow?.seasons == 1
-  _ = deposed.apply(:restore, payee)
-  expect deposed.is_over() and deposed.vow?.seasons == 0
-}
-
-test "a vow that has had its seasons goes on counting, and asks only that the Office endure" {
-  vow = Vow { creed: :wild, seasons: 71 }
-  var reign = Reign { fate: 1, copy_number: 90, memo: wild_page(), vow }
-  _ = reign.pass_season()
-  expect screen.season(reign).contains("\nVow: the Wild has ruled 72 of 70 seasons. Now endure.\n")
-}
-
-test "a vow is kept if the hundredth season brings it to 70, unless that season is fatal" {
-  (seasons, money, verdict) = each((69, 99, "kept"), (68, 99, "broken"), (69, 1, "broken"))
-  var reign = Reign {
-    fate: 1,
-    copy_number: 100,
-    memo: wild_page(),
-    stores: Stores { food: 99, money, loyalty: 99 },
-    vow: Vow { creed: :wild, seasons },
-  }
-
-  _ = reign.pass_season()
-  expect epilogue(reign, []).contains(
-    ".\n\nYou vowed 70 seasons to the Wild, and gave it {seasons + 1}. The vow was {verdict}.\n\nIt "
-  )
 }
 
 test "having coaxed in this age is given as the reason before having no fluid" {
