@@ -1,5 +1,5 @@
 // The rules of a reign: each season the Office obeys the page, and then the page is copied.
-part reign/brush, reign/vow
+part reign/brush, reign/coax, reign/vow
 
 import ./creed { Creed, ruling_creed, smudges_unseat_nobody }
 import ./disaster { Disaster, disaster_of_year }
@@ -22,8 +22,6 @@ pub const dabs_per_year = 3
 // Fluid beyond this dries up.
 pub const bottle_size = 6
 
-pub const dabs_to_coax = 1
-
 pub const seasons_per_age = 10
 
 // How many copies ahead a disaster or a change of ruler can be seen. Any further, and a word that
@@ -38,8 +36,6 @@ pub type Season = spring | summer | autumn | winter
 pub fn season_of(copy_number: CopyNumber) -> Season { Season.all[(copy_number - 1) % 4] }
 
 pub fn year_of(copy_number: CopyNumber) -> Int { (copy_number - 1) / 4 + 1 }
-
-fn age_of(copy_number: CopyNumber) -> Int { (copy_number - 1) / seasons_per_age + 1 }
 
 pub type Outcome = reigning | survived | fell(Store)
 
@@ -63,14 +59,6 @@ pub type Event =
   | fluid_issued
   | vowed(Creed)
   | coaxed(Coaxing)
-
-pub type CoaxRefusal =
-  | sacred
-  | damaged
-  | no_look_alike
-  | too_late
-  | already_coaxed
-  | too_little_fluid
 
 // All luck comes from `fate` and the copy's number, so nothing that the Keeper does can change it.
 pub type Reign {
@@ -269,66 +257,6 @@ fn page_events(before: Memo, after: Memo) -> List<Event> {
 fn succession(before: Memo, after: Memo) -> List<Event> {
   ruler = ruling_creed(after)
   if ruler == ruling_creed(before) { [] } else { [:new_ruler(ruler)] }
-}
-
-// Why a word can't be coaxed this way, even with a dab and the age's coax in hand. `toward` is none
-// if the Keeper named a word that has no place there.
-pub fn Reign.path_refusal(self, place: Place, toward: Sense?) -> CoaxRefusal? {
-  target = @memo.word(place)
-  if target.is_sacred() { return :sacred }
-  if target.damage is not none { return :damaged }
-  sense = toward else return :no_look_alike
-  if not place.look_alikes(target.sense).has(sense) { return :no_look_alike }
-  if @copy_number + damaged_copies > last_copy { return :too_late }
-  none
-}
-
-// Smudges a word just as the copier might have.
-pub fn Reign.coax(edit self, place: Place, toward: Sense?) -> Event {
-  require not @is_over()
-
-  spec target = (old @memo).word(place)
-  spec is_first_of_age =
-    not (old @last_coaxed is some(earlier) and (earlier - 1) / 10 == ((old @copy_number) - 1) / 10)
-  claim succeeds
-    == (not target.is_sacred()
-      and target.damage is none
-      and toward is some(sense)
-      and can_be_misread(place.spelling(target.sense), place.spelling(sense))
-      and @copy_number <= 97
-      and is_first_of_age
-      and old @dabs >= 1)
-  claim if fails { self == old self }
-
-  // It costs a dab and the age's coax. It leaves the stores, the fate and the vow alone.
-  claim if succeeds {
-    self == Reign { ..old self, memo: @memo, dabs: old @dabs - 1, last_coaxed: @copy_number }
-  }
-
-  claim if succeeds and toward is some(sense) {
-    @memo.word(place) == Word { ..target, damage: Damage { toward: sense, wear: 1 } }
-  }
-
-  claim every other: Place {
-    other == place or @memo.word(other) == (old @memo).word(other)
-  }
-
-  if @path_refusal(place, toward) is some(reason) { fail reason }
-  if @last_coaxed is some(earlier) and age_of(earlier) == age_of(@copy_number) {
-    fail CoaxRefusal.already_coaxed
-  }
-
-  if @dabs < dabs_to_coax { fail CoaxRefusal.too_little_fluid }
-
-  sense = toward else panic("a path leads to a look-alike")
-  @dabs -= dabs_to_coax
-  @last_coaxed = @copy_number
-  @memo = @memo.smudged(place, sense)
-  :coaxed(Coaxing {
-    was: @memo.spelling(place),
-    toward: place.spelling(sense),
-    printed: @memo.printed_sentence(place.department),
-  })
 }
 
 // Two Keepers who share a fate meet the same disasters, whatever each has done.

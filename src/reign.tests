@@ -124,10 +124,3 @@ test "a disaster is seen three copies ahead, and costs what the page then forete
     }
   }
 }
-
-test "having coaxed in this age is given as the reason before having no fluid" {
-  var reign = Reign { fate: 1, copy_number: 20, dabs: 0, last_coaxed: 11 }
-  expect reign.coax(payee, 1) fails :already_coaxed
-  reign = Reign { ..reign, last_coaxed: 10 }
-  expect reign.coax(payee, 1) fails :too_little_fluid
-}
