@@ -34,8 +34,7 @@ fn looks_safe(reign: Reign, omens: [Disaster]) -> Bool {
 // How bad things will look if nothing more is done. A shortfall counts as its square, so the deputy
 // will trade a store that is plentiful for one that is scarce.
 fn worry(reign: Reign, omens: [Disaster]) -> Int {
-  seasons_left = reign.seasons_left()
-  foreseen = min(seasons_left, damaged_copies + 1)
+  foreseen = 1 + reign.foresight()  // This season, and those that can be seen after it.
   var stores = reign.stores, fear = 0
   for ahead in 0..foreseen {
     change = season_effect(reign.memo.ripened(ahead), omen_for(omens, reign.copy_number + ahead))
@@ -44,7 +43,7 @@ fn worry(reign: Reign, omens: [Disaster]) -> Int {
   }
 
   drift = ordinary_season(reign.memo.ripened(foreseen))
-  later = stores.plus(drift.times(min(seasons_left - foreseen, horizon)))
+  later = stores.plus(drift.times(min(reign.seasons_left() - foreseen, horizon)))
   fear + Store.all.sum(store => max(store_limit + 50 - later.amount(store), 0).pow(2))
 }
 

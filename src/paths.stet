@@ -1,23 +1,19 @@
 // The coaxes that are open to the Keeper, and what would come of each.
 import ./creed { Creed, creed_at }
 import ./memo { Place, places }
-import ./reign { Reign }
-import ./stores { Stores }
+import ./reign { Prospect, Reign, Turn }
 import ./vocabulary { Reading, Sense }
 import ./word { damaged_copies }
 
-// `creed` is the look-alike's, and is none for the Founder's word. `reading` and `change` are what
-// the word's warning would show after the coax.
-pub data Opening { place: Place, toward: Sense, creed: Creed?, reading: Reading, change: Stores }
+// `creed` is the look-alike's, and is none for the Founder's word. `turn` is what the word's
+// warning would show after the coax.
+pub data Opening { place: Place, creed: Creed?, turn: Turn }
 
 pub fn opening(reign: Reign, place: Place, toward: Sense) -> Opening? {
   if reign.path_refusal(place, toward) is not none { return none }
 
-  page = reign.memo.smudged(place, toward)
-  (eve, later) = (page.ripened(damaged_copies - 1), page.ripened(damaged_copies))
-  reading = later.reading(place.department)
-  change = reading.effect().minus(eve.reading(place.department).effect())
-  Opening { place, toward, creed: creed_at(later, place), reading, change }
+  prospect = Prospect(reign.memo.smudged(place, toward), damaged_copies)
+  Opening { place, creed: creed_at(prospect.later, place), turn: prospect.turn(place.department) }
 }
 
 // They are in page order, and then alphabetical by look-alike.
@@ -50,6 +46,6 @@ pub fn paths_come_true(reign: Reign, place: Place, toward: Sense) -> Bool {
   eve.memo.word(place).sense == reign.memo.word(place).sense
     and later.memo.word(place).sense == toward
     and path.creed == creed_at(later.memo, place)
-    and path.reading == now
-    and path.change == now.effect().minus(was.effect())
+    and path.turn.reading == now
+    and path.turn.change == now.effect().minus(was.effect())
 }

@@ -1,12 +1,14 @@
 // The rules of a reign: each season the Office obeys the page, and then the page is copied.
-part reign/brush, reign/coax, reign/vow
+part reign/brush, reign/coax, reign/foresight, reign/vow
 
 import ./creed { Creed, ruling_creed, smudges_unseat_nobody }
 import ./disaster { Disaster, disaster_of_year }
-import ./memo { Memo, Place, changed_fairly, copier_luck, places, ran_its_course, wore_gradually }
+import ./memo {
+  Memo, Part, Place, changed_fairly, copier_luck, places, ran_its_course, wore_gradually,
+}
 import ./stores { Store, Stores }
 import ./vocabulary { Department, Reading, Sense }
-import ./word { Damage, Word, can_be_misread, damaged_copies }
+import ./word { Damage, Word, can_be_misread, damaged_copies, sacred_age }
 
 pub const last_copy = 100
 
@@ -24,10 +26,6 @@ pub const bottle_size = 6
 
 pub const seasons_per_age = 10
 
-// How many copies ahead a disaster or a change of ruler can be seen. Any further, and a word that
-// is still clean could turn in time to make the omen or the portent a lie.
-const foresight = damaged_copies
-
 // Seasons are counted by the copy that is in force.
 pub type CopyNumber = Int where 1 <= it <= last_copy
 
@@ -43,9 +41,6 @@ pub data Change { place: Place, was: Text, reading: Reading }
 
 // `printed` is the word's sentence as it looks just after the coax.
 pub data Coaxing { was: Text, toward: Text, printed: Text }
-
-// A change of ruler that is to come. `lost` is the outgoing ruler's sacred words that turn with it.
-pub data Portent { incoming: Creed?, outgoing: Creed?, lost: List<Place> }
 
 pub type Event =
   | obeyed(ruler: Creed?)  // The Office has lived by the page for a season, fatal or not.
@@ -111,33 +106,6 @@ pub fn ordinary_season(page: Memo) -> Stores {
 // What a season under this page does to the stores, along with any disaster that strikes in it.
 pub fn season_effect(page: Memo, due: Disaster?) -> Stores {
   ordinary_season(page).plus(due?.effect(page) else Stores {})
-}
-
-// The disasters that can be seen coming, soonest first, including any that strikes this season.
-pub fn Reign.omens(self) -> List<Disaster> {
-  claim every omen in result {
-    @copy_number <= omen.copy_number <= min(@copy_number + 3, 100)
-  }
-
-  year = year_of(@copy_number)
-  horizon = min(@copy_number + foresight, last_copy)
-  [year, year + 1]
-    .filter_map(each_year => disaster_of_year(@fate, each_year))
-    .filter(omen => @copy_number <= omen.copy_number <= horizon)
-}
-
-// The change of ruler that can be seen this many copies ahead, if the Keeper does nothing.
-pub fn Reign.portent(self, copies: Int) -> Portent? {
-  claim result is none or (1 <= copies <= 3 and @copy_number + copies <= 100)
-
-  if not 1 <= copies <= min(foresight, last_copy - @copy_number) { return none }
-  (eve, later) = (@memo.ripened(copies - 1), @memo.ripened(copies))
-  (outgoing, incoming) = (ruling_creed(eve), ruling_creed(later))
-  if incoming == outgoing { return none }
-
-  held = outgoing?.sacred_words(eve) else []
-  lost = held.filter(place => later.word(place).sense != eve.word(place).sense)
-  Portent { incoming, outgoing, lost }
 }
 
 pub fn Reign.disaster_now(self) -> Disaster? {

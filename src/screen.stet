@@ -6,7 +6,7 @@ import ./memo { Memo, Part, Place, places }
 import ./paths { Opening }
 import ./prose { listed, paragraph }
 import ./reign {
-  CoaxRefusal, Event, Reign, Remedy, RemedyRefusal, VowRefusal, dabs_to_coax, last_copy,
+  CoaxRefusal, Event, Reign, Remedy, RemedyRefusal, Turn, VowRefusal, dabs_to_coax, last_copy,
   revolt_cost, season_of, seasons_vowed, upkeep, year_of,
 }
 import ./scenes { scene }
@@ -49,7 +49,7 @@ pub fn season(reign: Reign) -> Text {
 
   out += change_row("This season", reign.forecast())
   out += row("In store", store => "{reign.stores.amount(store)}")
-  out += wearing(reign) + "\n" + looming(reign) + portents(reign) + nearly_sacred(reign)
+  out += warnings(reign) + "\n" + looming(reign) + portents(reign) + nearly_sacred(reign)
   out + vow_line(reign) + "Correction fluid: {dabs(reign.dabs)}.\n"
 }
 
@@ -77,7 +77,7 @@ fn looming(reign: Reign) -> Text {
   for omen in reign.omens() {
     copies = omen.copy_number - reign.copy_number
     if copies == 0 { continue }
-    cost = "{omen.cost(reign.memo.ripened(copies))} {omen.hazard.store.name}"
+    cost = "{omen.cost(reign.page_facing(omen))} {omen.hazard.store.name}"
     out += "Omen: {omen.hazard.title} ({how_soon(copies)}). If you do nothing, it costs {cost}.\n"
   }
 
@@ -87,7 +87,7 @@ fn looming(reign: Reign) -> Text {
 // A warning's figures leave out the creeds, so a change of ruler is foretold by itself.
 fn portents(reign: Reign) -> Text {
   var out = ""
-  for copies in 1..=damaged_copies {
+  for copies in 1..=reign.foresight() {
     portent = reign.portent(copies) else continue
     var text = "Portent: {portent.incoming?.title else "no creed"} will rule ({how_soon(copies)})."
     if portent.outgoing is some(ruler) and not portent.lost.is_empty() {
@@ -105,7 +105,7 @@ fn portents(reign: Reign) -> Text {
 pub fn omens(reign: Reign) -> Text {
   var out = ""
   for omen in reign.omens() {
-    page = reign.memo.ripened(omen.copy_number - reign.copy_number)
+    page = reign.page_facing(omen)
     out += row("{capitalized(omen.hazard.title)}, at copy {omen.copy_number}", store => store.name)
     (causes, target) = (omen.causes(page), omen.hazard.store)
     for cause in causes { out += change_row("  {cause.label}", target.by(-cause.cost)) }
@@ -123,15 +123,10 @@ pub fn omens(reign: Reign) -> Text {
 
 // Gives a last chance to restore an error in peace.
 fn nearly_sacred(reign: Reign) -> Text {
-  var notices = List<Text>()
-  for place in places {
-    word = reign.memo.word(place)
-    copies = sacred_age - word.age
-    is_near = 1 <= copies <= min(damaged_copies, last_copy - reign.copy_number)
-    if is_near and reign.memo.ripened(copies).word(place).is_sacred() {
-      notices.push("{reign.memo.spelling(place)} ({how_soon(copies)})")
-    }
-  }
+  notices = places.filter_map(place => {
+    copies = try reign.copies_until_sacred(place)
+    "{reign.memo.spelling(place)} ({how_soon(copies)})"
+  })
 
   if notices.is_empty() { "" } else { paragraph("Soon to be sacred: {notices.join(", ")}.") }
 }
@@ -209,23 +204,16 @@ pub fn coax_refusal(reign: Reign, place: Place, reason: CoaxRefusal) -> Text {
   })
 }
 
-// Lists the damaged words, most urgent first, with what each turn will change.
-fn wearing(reign: Reign) -> Text {
-  var rows = ""
-  for copies in 1..=min(damaged_copies, last_copy - reign.copy_number) {
-    (eve, later) = (reign.memo.ripened(copies - 1), reign.memo.ripened(copies))
-    for department in Department.all {
-      (was, now) = (eve.reading(department), later.reading(department))
-      if now == was { continue }
+// A row of the warnings or of the paths.
+fn turn_row(lead: Str, names: Str, turn: Turn) -> Text {
+  change_row("  {lead}  {names.pad_end(7)} -> {turn.reading.sentence()}", turn.change)
+}
 
-      // A verb multiplies its noun, so two words that turn at once have only a joint effect.
-      names = Part.all
-        .map(part => Place { department, part })
-        .filter(place => later.spelling(place) != eve.spelling(place))
-        .map(place => eve.spelling(place))
-      label = "  {how_soon(copies)}  {names.join(", ").pad_end(7)} -> {now.sentence()}"
-      rows += change_row(label, now.effect().minus(was.effect()))
-    }
+fn warnings(reign: Reign) -> Text {
+  var rows = ""
+  for warning in reign.warnings() {
+    names = warning.turning.map(place => reign.memo.spelling(place))
+    rows += turn_row(how_soon(warning.copies), names.join(", "), warning.turn)
   }
 
   if rows.is_empty() { "" } else { "\nWords that will turn unless you rescue them:\n" + rows }
@@ -237,9 +225,7 @@ pub fn paths(page: Memo, openings: [Opening]) -> Text {
   var out = row("Words that you could coax:", store => store.name)
   for path in openings {
     owner = (path.creed?.title else "the Founder").trim_prefix("the ")
-    name = page.spelling(path.place)
-    label = "  {owner.pad_end(7)}  {name.pad_end(7)} -> {path.reading.sentence()}"
-    out += change_row(label, path.change)
+    out += turn_row(owner.pad_end(7), page.spelling(path.place), path.turn)
   }
 
   out
