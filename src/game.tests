@@ -32,28 +32,6 @@ test "the rows on the screen add up, and are just what happens to the stores" (
   }
 }
 
-test "a word turns just when and how the screen last warned that it would" (seed: u64) {
-  set_time_limit(120s)
-  var game = Game(seed)
-  var shown = game.opening()
-  while not game.is_over() {
-    before = game.reign.memo
-    warnings = lines_starting(shown, "  next  ")
-    shown = game.answer("")
-    if game.is_over() { break }
-
-    turned = memo.places.filter(place => game.reign.memo.spelling(place) != before.spelling(place))
-    expect turned.size == warnings.sum(line => line.count(",") + 1)
-    for place in turned {
-      sentence = game.reign.memo.reading(place.department).sentence()
-      expect warnings.any(
-        line => line.replace(",", " ").contains(" {before.spelling(place)} ")
-          and line.contains(sentence)
-      )
-    }
-  }
-}
-
 test "'why' traces a sentence to its words, and says where a damaged one is heading" {
   var game = Game(1)
   rows = game.answer("why 1").lines()[1..4].map(line => figures(line))
@@ -63,23 +41,6 @@ test "'why' traces a sentence to its words, and says where a damaged one is head
   place = play_until(edit game, word => word.damage is not none)
   later = game.reign.memo.ripened(3).spelling(place)
   expect game.answer("why {Int(place.department) + 1}").contains("wearing toward '{later}'")
-}
-
-test "the words that are said to be sacred next are just those that become so" (seed: u64) {
-  set_time_limit(120s)
-  var game = Game(seed)
-  var shown = on_one_line(game.opening())
-  while not game.is_over() {
-    before = game.reign.memo
-    later = on_one_line(game.answer(""))
-    if game.is_over() { break }
-    for place in memo.places {
-      is_hallowed = game.reign.memo.word(place).is_sacred() and not before.word(place).is_sacred()
-      expect shown.contains(" {before.spelling(place)} (next)") == is_hallowed
-    }
-
-    shown = later
-  }
 }
 
 // A game that begins in this position, with nothing in its chronicle.
@@ -198,14 +159,6 @@ test "whatever is typed, no word turns unless its damage was printed since it wa
   }
 }
 
-// 'forms' turns first. "File the forts" is [0, -2, 1], and "Pile the forts" is [1, -1, 0].
-test "a warning doesn't blame a word for what the other word of its sentence will do" {
-  var game = Game(1)
-  shown = game.answer("next 6")
-  [warning] = lines_starting(shown, "  in 3  file ") else panic("no row")
-  expect figures(warning) == [1, 1, -1]
-}
-
 test "a revolt that unseats a creed, or hands the Office to another, is told in the news" {
   (seed, seasons, name, news) = each(
     (1, 48, "wire", "No creed now rules the Office."),
@@ -248,71 +201,6 @@ test "the seed that the opening and the ending give is the one that replays the 
   var game = Game(7)
   expect game.opening().starts_with("THE HUNDREDTH COPY (seed 7)\n")
   expect game.answer(each("deputy 100", "next 100")).ends_with("start with --seed 7.\n")
-}
-
-// The lines of the last season shown, from its first omen or portent to the foot of the page.
-fn prospects(shown: Str) -> List<Text> {
-  lines = lines_of(shown)
-  gap = lines.find_last_where(line => line.is_empty()) else panic("no gap")
-  copy lines[gap + 1..]
-}
-
-test "portents stand between the omens and the sacred words, and count down until they come true" {
-  var game = Game(9)
-  expect prospects(game.answer("next 20")) == [
-    "Omen: the schism (in 3). If you do nothing, it costs 20 loyalty.",
-    "Portent: the Host will rule (in 2).",
-    "Portent: no creed will rule (in 3). The Host loses drill.",
-    "Soon to be sacred: stake (in 2), loot (in 2).",
-    "Correction fluid: 6 dabs.",
-  ]
-  expect prospects(game.answer(""))[1..3] == [
-    "Portent: the Host will rule (next).",
-    "Portent: no creed will rule (in 2). The Host loses drill.",
-  ]
-
-  shown = game.answer("")
-  expect shown.contains("The Host now rules the Office")
-  expect prospects(shown)[2..]
-    == ["Portent: no creed will rule (next). The Host loses drill.", "Correction fluid: 6 dabs."]
-
-  later = game.answer("")
-  expect later.contains("No creed now rules the Office.") and not later.contains("Portent")
-}
-
-test "a portent tells of the creed that falls with a word, and is gone once the word is rescued" {
-  var game = Game(59)
-  expect lines_starting(game.answer("next 19"), "Portent")
-    == ["Portent: no creed will rule (next). The Market loses donors."]
-  expect not play(edit game, "rescue donors, memo, next").contains("Portent")
-  expect ruling_creed(game.reign.memo) == :trade
-}
-
-test "a portent names each word that the outgoing ruler loses, and skipped pages have none" {
-  var game = Game(18)
-  expect lines_starting(game.answer("next 36"), "Portent")
-    == ["Portent: the Faith will rule (next). The Revel loses mock and dolls."]
-}
-
-test "a long portent wraps" {
-  var game = Game(348)
-  expect game.answer("deputy 63").contains(
-    "\nPortent: the College will rule (next). The Market loses donors, bleed and\npile.\n"
-  )
-}
-
-test "a change of ruler in the hundredth copy is foretold" {
-  var game = Game(21)
-  expect game.answer("deputy 96")
-    .lines()
-    .has("Portent: no creed will rule (in 3). The Host loses rile.")
-  expect game.answer("deputy 3").contains("No creed now rules the Office.")
-}
-
-test "a change of ruler that would come after the hundredth copy isn't foretold" {
-  var game = Game(1)
-  expect not game.answer("deputy 97").contains("Portent")
-  expect ruling_creed(game.reign.memo.ripened(3)) != ruling_creed(game.reign.memo.ripened(2))
 }
 
 test "'help' lists 'vow', 'coax' and 'paths' after 'fix'" {

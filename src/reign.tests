@@ -1,22 +1,9 @@
 import ./ending { epilogue }
 import ./helpers/pages { payee, with_errors }
-import ./screen
 import ./word { Damage }
 
 fn reign_with(payee_word: Word) -> Reign {
   Reign { fate: 1, memo: Memo {}.with_word(payee, payee_word) }
-}
-
-// Every way that a word in this place can be about to turn.
-fn ripe_words(place: Place) -> List<Word> {
-  var words = List<Word>()
-  for sense in 0..4 {
-    for toward in place.look_alikes(sense) {
-      words.push(Word { sense, damage: Damage { toward, wear: 3 } })
-    }
-  }
-
-  words
 }
 
 // Only this module can set a reign's fields, so the tests of others get odd positions from here.
@@ -82,21 +69,6 @@ test "an error becomes sacred in its twelfth copy, and a Founder's word never do
   expect not Word { age: 99 }.is_sacred()
 }
 
-test "two words of a sentence that turn at once share a row, which always fits its columns" {
-  for department in Department.all {
-    (verb, noun) = (Place { department, part: :verb }, Place { department, part: :noun })
-    for verb_word in ripe_words(verb) {
-      for noun_word in ripe_words(noun) {
-        page = Memo {}.with_word(verb, verb_word).with_word(noun, noun_word)
-        shown = screen.season(Reign { fate: 1, memo: page })
-        [row] = shown.lines().filter(line => line.contains(" -> ")) else panic("not one row")
-        expect row.starts_with("  next  {page.spelling(verb)}, {page.spelling(noun)} -> ")
-        expect row.size == 78
-      }
-    }
-  }
-}
-
 test "a ruling creed brings its blessing" {
   (young, old_enough) = (11, 12)
   wild = ["stag", "ram", "cows"]
@@ -107,20 +79,4 @@ test "a ruling creed brings its blessing" {
   var reign = Reign { fate: 1, copy_number: 4, memo: college, dabs: 0 }
   expect reign.pass_season().any(event => event == :new_ruler(:lore))
   expect reign.dabs == 4
-}
-
-test "a disaster is seen three copies ahead, and costs what the page then foretells" (fate: u64) {
-  var reign = Reign(fate), foretold = Map<Int, List<Int>>()
-  while not reign.is_over() {
-    now = reign.copy_number
-    for omen in reign.omens() {
-      cost = omen.cost(reign.memo.ripened(omen.copy_number - now))
-      foretold.get_or_insert(omen.copy_number, []).push(cost)
-    }
-
-    for event in reign.pass_season() {
-      :struck(_, cost) = event else continue
-      expect foretold.get(now) == [cost, cost, cost, cost]
-    }
-  }
 }

@@ -1,6 +1,7 @@
 // Helps tests to reach the whole of a reign.
 import random
 import ../deputy { advice, survivable_fate }
+import ../disaster { Hazard }
 import ../memo { places }
 import ../reign { Reign, Remedy }
 
@@ -53,3 +54,14 @@ pub fn left_alone(reign: Reign, seasons: Int) -> Reign {
 }
 
 pub fn survives_enter(reign: Reign) -> Bool { left_alone(reign, 1).outcome is not :fell(_) }
+
+// The disaster that strikes in this season, and what it takes from the stores.
+pub fn blow(reign: Reign) -> (Hazard, Int)? {
+  if reign.is_over() { return none }
+  var later = copy reign
+  for event in later.pass_season() {
+    if event is :struck(due, cost) { return (due.hazard, cost) }
+  }
+
+  none
+}
