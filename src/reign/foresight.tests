@@ -50,63 +50,67 @@ fn ripe_words(place: Place) -> List<Word> {
   words
 }
 
-test "the words that will turn are just those that do, and the ledger changes as their rows say" {
-  set_time_limit(120s)
+// Holds the warnings in `shown` against the next three copies, and returns how many of them came
+// true in the hundredth.
+fn check_warnings(reign: Reign, shown: Str) -> Int {
   var turns_at_the_end = 0
-  for reign in positions(reigns: 12) {
-    shown = screen.season(reign)
-    rows = shown.lines().filter(line => line.contains(" -> "))
-    expect rows
-      == distances.flat_map(((_, when)) => rows.filter(line => line.starts_with("  {when}  ")))
+  rows = shown.lines().filter(line => line.contains(" -> "))
+  expect rows
+    == distances.flat_map(((_, when)) => rows.filter(line => line.starts_with("  {when}  ")))
 
+  for (copies, when) in distances {
+    (eve, later) = (left_alone(reign, copies - 1), left_alone(reign, copies))
+    if later.outcome is :fell(_) { continue }
+
+    warnings = lines_starting(shown, "  {when}  ")
+    turned = places.filter(place => later.memo.spelling(place) != eve.memo.spelling(place))
+    var departments = turned.map(place => place.department)
+    departments.dedup()
+    expect warnings.size == departments.size
+    for index, department in departments {
+      sentence = later.memo.reading(department).sentence()
+      names = turned
+        .filter(place => place.department == department)
+        .map(place => reign.memo.spelling(place))
+        .join(", ")
+      expect warnings[index].starts_with("  {when}  {names.pad_end(7)} -> {sentence} ")
+
+      before = sentence_figures(screen.season(eve), department)
+      then = sentence_figures(screen.season(later), department)
+      expect figures(warnings[index]) == [0, 1, 2].map(column => then[column] - before[column])
+      if later.copy_number == 100 { turns_at_the_end += 1 }
+    }
+  }
+
+  turns_at_the_end
+}
+
+// Does the same for the words that are said to be soon sacred.
+fn check_hallowings(reign: Reign, shown: Str) -> Int {
+  future = [0, 1, 2, 3].map(copies => left_alone(reign, copies))
+  var expected = List<Text>(), hallowed_at_the_end = 0
+  for place in places {
     for (copies, when) in distances {
-      (eve, later) = (left_alone(reign, copies - 1), left_alone(reign, copies))
-      if later.outcome is :fell(_) { continue }
-
-      warnings = lines_starting(shown, "  {when}  ")
-      turned = places.filter(place => later.memo.spelling(place) != eve.memo.spelling(place))
-      var departments = turned.map(place => place.department)
-      departments.dedup()
-      expect warnings.size == departments.size
-      for index, department in departments {
-        sentence = later.memo.reading(department).sentence()
-        names = turned
-          .filter(place => place.department == department)
-          .map(place => reign.memo.spelling(place))
-          .join(", ")
-        expect warnings[index].starts_with("  {when}  {names.pad_end(7)} -> {sentence} ")
-
-        before = sentence_figures(screen.season(eve), department)
-        then = sentence_figures(screen.season(later), department)
-        expect figures(warnings[index]) == [0, 1, 2].map(column => then[column] - before[column])
-        if later.copy_number == 100 { turns_at_the_end += 1 }
+      (eve, later) = (future[copies - 1], future[copies])
+      if later.memo.word(place).is_sacred() and not eve.memo.word(place).is_sacred() {
+        expected.push("{reign.memo.spelling(place)} ({when})")
+        if later.copy_number == 100 { hallowed_at_the_end += 1 }
       }
     }
   }
 
-  expect turns_at_the_end > 0
+  // Nothing bears out what was said of a copy that the Office doesn't live to make.
+  unmade = distances.filter(((copies, _)) => future[copies].outcome is :fell(_))
+  notice = between(on_one_line(shown), "Soon to be sacred: ", ".")
+  said = notice.map(names => names.split_text(", ").map(name => "{name}")) else []
+  expect said.filter(name => not unmade.any(((_, when)) => name.ends_with("({when})"))) == expected
+  hallowed_at_the_end
 }
 
-test "a word turns just when and how the screen last warned that it would" (seed: u64) {
+test "the words that will turn are just those that do, and the ledger changes as their rows say" {
   set_time_limit(120s)
-  var game = Game(seed)
-  var shown = game.opening()
-  while not game.is_over() {
-    before = game.reign.memo
-    warnings = lines_starting(shown, "  next  ")
-    shown = game.answer("")
-    if game.is_over() { break }
-
-    turned = places.filter(place => game.reign.memo.spelling(place) != before.spelling(place))
-    expect turned.size == warnings.sum(line => line.count(",") + 1)
-    for place in turned {
-      sentence = game.reign.memo.reading(place.department).sentence()
-      expect warnings.any(
-        line => line.replace(",", " ").contains(" {before.spelling(place)} ")
-          and line.contains(sentence)
-      )
-    }
-  }
+  at_the_end = positions(reigns: 12).map(reign => check_warnings(reign, screen.season(reign)))
+  expect at_the_end.sum() > 0
 }
 
 test "a warning's figures are what rescuing its words prevents, and no change is counted twice" {
@@ -311,42 +315,19 @@ test "a change of ruler that would come after the hundredth copy isn't foretold"
 
 test "the words that are soon to be sacred are just those that become so, and when" {
   set_time_limit(120s)
-  var hallowed_at_the_end = 0
-  for reign in positions(reigns: 12) {
-    future = [0, 1, 2, 3].map(copies => left_alone(reign, copies))
-    if future[3].outcome is :fell(_) { continue }
-
-    var expected = List<Text>()
-    for place in places {
-      for (copies, when) in distances {
-        (eve, later) = (future[copies - 1], future[copies])
-        if later.memo.word(place).is_sacred() and not eve.memo.word(place).is_sacred() {
-          expected.push("{reign.memo.spelling(place)} ({when})")
-          if later.copy_number == 100 { hallowed_at_the_end += 1 }
-        }
-      }
-    }
-
-    notice = between(on_one_line(screen.season(reign)), "Soon to be sacred: ", ".")
-    expect notice == if expected.is_empty() { none } else { expected.join(", ") }
-  }
-
-  expect hallowed_at_the_end > 0
+  at_the_end = positions(reigns: 12).map(reign => check_hallowings(reign, screen.season(reign)))
+  expect at_the_end.sum() > 0
 }
 
-test "the words that are said to be sacred next are just those that become so" (seed: u64) {
+test "on any seed, each reply to Enter foretells just the turns and sacred words that follow" (
+  seed: u64,
+) {
   set_time_limit(120s)
   var game = Game(seed)
-  var shown = on_one_line(game.opening())
+  var shown = game.opening()
   while not game.is_over() {
-    before = game.reign.memo
-    later = on_one_line(game.answer(""))
-    if game.is_over() { break }
-    for place in places {
-      is_hallowed = game.reign.memo.word(place).is_sacred() and not before.word(place).is_sacred()
-      expect shown.contains(" {before.spelling(place)} (next)") == is_hallowed
-    }
-
-    shown = later
+    _ = check_warnings(game.reign, shown)
+    _ = check_hallowings(game.reign, shown)
+    shown = game.answer("")
   }
 }
