@@ -11,6 +11,7 @@ import ./paths { openings }
 import ./prose { paragraph }
 import ./reign { Event, Reign, season_of, seasons_per_age }
 import ./screen
+import ./screen/news
 import ./word { damaged_copies }
 
 pub type Game {
@@ -101,10 +102,10 @@ fn Game.pass_seasons(edit self, seasons: Int, is_delegated: Bool) -> Text {
     invariant if passed == 0 { self == old self }
 
     // The Keeper has seen the first of these pages, and won't be shown the others.
-    if passed > 0 { out += screen.fresh_smudges(@reign) }
+    if passed > 0 { out += news.fresh_smudges(@reign) }
 
     tidings = @pass_season(is_delegated)
-    out += screen.news(tidings.events) + tidings.account
+    out += news.in_full(tidings.events) + tidings.account
     if @reign.is_over() { break }
   }
 
@@ -147,9 +148,9 @@ fn Game.mend(edit self, mending: Mending) -> Text {
     return screen.refusal(@reign, remedy, place, refusal)
   }
 
-  news = @announce(events)
-  if not @reign.is_over() { return news + screen.outlook(@reign) }
-  news + @close_age() + @view()
+  told = @announce(events)
+  if not @reign.is_over() { return told + screen.outlook(@reign) }
+  told + @close_age() + @view()
 }
 
 fn Game.make_vow(edit self, creed: Creed) -> Text {
@@ -168,7 +169,7 @@ fn Game.coax(edit self, name: Str, other: Str) -> Text {
 
 fn Game.announce(edit self, events: [Event]) -> Text {
   for event in events { @chronicle.witness(event) }
-  screen.news(events)
+  news.in_full(events)
 }
 
 fn Game.close_age(edit self) -> Text { "\n{@chronicle.close_age(@reign)}\n" }

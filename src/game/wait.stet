@@ -23,8 +23,8 @@ fn Game.wait(edit self) -> Text {
   claim after_enters(old self, seasons_obeyed(old @reign, @reign)) == self
 
   // The last line is given that number, and just what each store gained or lost.
-  claim screen.waited.calls.size == 1
-  claim every screen.waited(seasons, change) returned _ {
+  claim news.waited.calls.size == 1
+  claim every news.waited(seasons, change) returned _ {
     seasons == seasons_obeyed(old @reign, @reign)
       and (old @reign.stores).plus(change) == @reign.stores
   }
@@ -37,12 +37,12 @@ fn Game.wait(edit self) -> Text {
     invariant after_enters(old self, reports.size) == self
 
     tidings = @pass_season(is_delegated: false)
-    reports.push(screen.headlines(tidings.events) + tidings.account)
+    reports.push(news.in_brief(tidings.events) + tidings.account)
     if @reign.is_over() or season_of(@reign.copy_number) is :spring { break }
-    if reports.size == 1 { first_smudges = screen.fresh_smudges(@reign) }
+    if reports.size == 1 { first_smudges = news.fresh_smudges(@reign) }
   }
 
-  summary = screen.waited(reports.size, @reign.stores.minus(start.stores))
+  summary = news.waited(reports.size, @reign.stores.minus(start.stores))
 
   // No word may turn without having been seen damaged. In a whole year, those that were smudged on
   // the first skipped page have turned. Any later smudge is still on the spring's page.

@@ -14,11 +14,11 @@ fn wait_report(edit game: Game) -> List<Text> {
 // Presses Enter until spring or the end, and returns what 'wait' should have said of it.
 fn wait_by_hand(edit game: Game) -> List<Text> {
   first = game.reign
-  var pages = List<Reign>(), news = List<List<Text>>()
+  var pages = List<Reign>(), told = List<List<Text>>()
   loop {
     shown = game.answer("")
     pages.push(game.reign)
-    news.push(news_lines(shown).filter(line => {
+    told.push(news_lines(shown).filter(line => {
       not line.starts_with("    ") and not line.starts_with("Stationery")
     }))
 
@@ -35,7 +35,7 @@ fn wait_by_hand(edit game: Game) -> List<Text> {
     page = pages[0].memo
     blots = unseen.map(place => "{page.spelling(place)} ({page.printed_word(place)})")
     notice = paragraph("Smudged in copy {pages[0].copy_number}: {blots.join(", ")}.")
-    news[0] += lines_of(notice)
+    told[0] += lines_of(notice)
   }
 
   (was, now) = (first.stores, game.reign.stores)
@@ -48,7 +48,7 @@ fn wait_by_hand(edit game: Game) -> List<Text> {
     .map(((name, gain)) => "{name} {if gain > 0 { "+" } else { "" }}{gain}")
   span: Text = if pages.size == 1 { "1 season" } else { "{pages.size} seasons" }
   total: Text = if changes.is_empty() { "no change" } else { changes.join(", ") }
-  news.flat_map(lines => lines) + ["You waited {span}: {total}."]
+  told.flat_map(lines => lines) + ["You waited {span}: {total}."]
 }
 
 // Returns the reply to 'wait'.
