@@ -24,11 +24,9 @@ fn omen_for(omens: [Disaster], copy_number: Int) -> Disaster? {
   omens.first_where(omen => omen.copy_number == copy_number)
 }
 
-// Whether the Office would get through this season. The deputy has no fate to ask, and so goes by
-// the omens.
+// Whether the Office would get through this season, going by the omens.
 fn looks_safe(reign: Reign, omens: [Disaster]) -> Bool {
-  change = season_effect(reign.memo, omen_for(omens, reign.copy_number))
-  not reign.is_over() and reign.stores.plus(change).exhausted() is none
+  reign.can_bear_season(omen_for(omens, reign.copy_number))
 }
 
 // How bad things will look if nothing more is done. A shortfall counts as its square, so the deputy

@@ -139,9 +139,8 @@ fn Game.mend(edit self, mending: Mending) -> Text {
 
   place = @reign.memo.find(mending.name) else return screen.unknown_word
   remedy = mending.request.remedy_for(@reign.memo.word(place))
-  needs_warning = @reign.would_cause_revolt(remedy, place) and not mending.is_insisting
-  if needs_warning and @reign.remedy_refusal(remedy, place) is none {
-    return screen.revolt_warning(@reign, place)
+  if not mending.is_insisting and @reign.revolt_peril(remedy, place) is some(peril) {
+    return screen.revolt_warning(@reign.memo.spelling(place), peril)
   }
 
   events = @reign.apply(remedy, place) catch refusal {

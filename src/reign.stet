@@ -130,6 +130,14 @@ pub fn Reign.forecast(self) -> Stores {
   season_effect(@memo, @disaster_now())
 }
 
+// Whether the Office would get through this season, with this disaster in it. The disaster is
+// passed in because the deputy has no fate to ask.
+pub fn Reign.can_bear_season(self, due: Disaster?) -> Bool {
+  claim if due == @disaster_now() { result == @would_last_season() }
+
+  not @is_over() and @stores.plus(season_effect(@memo, due)).exhausted() is none
+}
+
 // Whether the Office is standing, and still would be after obeying the page as it now is.
 pub spec fn Reign.would_last_season(self) -> Bool {
   not @is_over() and every store: Store { @stores.amount(store) + @forecast().amount(store) > 0 }

@@ -6,8 +6,8 @@ import ./memo { Memo, Part, Place, places }
 import ./paths { Opening }
 import ./prose { listed, paragraph }
 import ./reign {
-  CoaxRefusal, Event, Reign, Remedy, RemedyRefusal, Turn, VowRefusal, dabs_to_coax, last_copy,
-  revolt_cost, season_of, seasons_vowed, upkeep, year_of,
+  CoaxRefusal, Event, Peril, Reign, Remedy, RemedyRefusal, Turn, VowRefusal, dabs_to_coax,
+  last_copy, revolt_cost, season_of, seasons_vowed, upkeep, year_of,
 }
 import ./scenes { scene }
 import ./stores { Store, Stores, signed }
@@ -127,21 +127,19 @@ fn how_soon(copies: Int) -> Text {
 }
 
 // What a warning adds if the reign wouldn't outlast the revolt and its season.
-fn doom(reign: Reign, place: Place) -> Str {
-  claim if reign.after_brush(:restore, place) is some(restored) {
-    result.is_empty() == restored.would_last_season()
-  }
+fn doom(peril: Peril) -> Str {
+  claim result.is_empty() == (peril is :bearable)
 
-  var trial = reign.after_brush(:restore, place) else panic("a refusal comes before any warning")
-  if trial.is_over() { return ", which will end your reign" }
-  _ = trial.pass_season()
-  if trial.outcome is :fell(_) { ", and this season would then end your reign" } else { "" }
+  match peril {
+    :bearable => ""
+    :fatal_at_once => ", which will end your reign"
+    :fatal_this_season => ", and this season would then end your reign"
+  }
 }
 
-pub fn revolt_warning(reign: Reign, place: Place) -> Text {
-  name = reign.memo.spelling(place)
+pub fn revolt_warning(name: Str, peril: Peril) -> Text {
   paragraph(
-    "'{name}' is sacred. To restore it means revolt: loyalty -{revolt_cost}{doom(reign, place)}. "
+    "'{name}' is sacred. To restore it means revolt: loyalty -{revolt_cost}{doom(peril)}. "
       + "If you are sure, type 'restore {name} anyway'."
   )
 }

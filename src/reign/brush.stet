@@ -89,3 +89,23 @@ pub fn Reign.after_brush(self, remedy: Remedy, place: Place) -> Reign? {
   _ = trial.apply(remedy, place) catch _ { return none }
   trial
 }
+
+// What a revolt, and then obeying the restored page for this season, would do to the Office.
+pub type Peril = bearable | fatal_at_once | fatal_this_season
+
+// This is none if the remedy would cause no revolt, as when it would be refused.
+pub fn Reign.revolt_peril(self, remedy: Remedy, place: Place) -> Peril? {
+  require not @is_over()
+  claim (result is not none)
+    == (@would_cause_revolt(remedy, place) and @remedy_refusal(remedy, place) is none)
+  claim if result is some(peril) {
+    @after_brush(remedy, place) is some(restored)
+      and (peril is :bearable) == restored.would_last_season()
+      and (peril is :fatal_at_once) == restored.is_over()
+  }
+
+  if not @would_cause_revolt(remedy, place) { return none }
+  restored = try @after_brush(remedy, place)
+  if restored.is_over() { return :fatal_at_once }
+  if restored.can_bear_season(restored.disaster_now()) { :bearable } else { :fatal_this_season }
+}

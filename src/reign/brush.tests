@@ -4,7 +4,11 @@ import ../helpers/pages { payee }
 import ../helpers/playing { left_alone, positions, survives_enter }
 import ../helpers/screens { ledger, on_one_line }
 import ../helpers/typing { game_after, hinted_order, play_until }
-import ../screen
+
+fn warning_of_revolt(reign: Reign, place: Place) -> Text {
+  var game = game_at(reign)
+  on_one_line(game.answer("restore {reign.memo.spelling(place)}"))
+}
 
 test "a word that is rescued at the last moment keeps its meaning" {
   var reign = reign_with(Word { sense: 1, damage: Damage { toward: 2, wear: 3 } })
@@ -96,7 +100,7 @@ test "a revolt is called fatal at a loyalty of 40, and not at 41" {
     stores: Stores { food: 9, money: 9, loyalty },
   }
 
-  warning = on_one_line(screen.revolt_warning(reign, payee))
+  warning = warning_of_revolt(reign, payee)
   expect warning.contains("will end your reign") == (loyalty == 40)
 }
 
@@ -147,7 +151,7 @@ test "a revolt's warning foretells the end just when confirming it and pressing 
         outcome = left_alone(restored, 1).outcome
         is_fatal = outcome is :fell(_)
 
-        warning = on_one_line(screen.revolt_warning(reign, place))
+        warning = warning_of_revolt(reign, place)
         expect warning.contains("end your reign") == is_fatal
         expect warning.contains("-40, which will end your reign. If") == restored.is_over()
         expect warning.contains("-40, and this season would then end your reign. If")
