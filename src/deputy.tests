@@ -7,7 +7,8 @@ import ./helpers/screens { amounts, between, row_starting, words_after }
 import ./helpers/typing { follow_hints, game_after, hinted_order }
 import ./memo { Memo, Part }
 import ./reign { Vow, on_the_brink, staged, with_vow }
-import ./screen
+import ./screen/answers
+import ./screen/season { season_page }
 import ./stores { Stores }
 import ./vocabulary { Department, Sense, capitalized }
 import ./word { Damage }
@@ -93,13 +94,13 @@ test "typing every hint gives the same reign, season by season, as handing over 
 test "all that the deputy is told can be read off the screen" {
   set_time_limit(120s)
   for reign in positions(reigns: 3) {
-    shown = screen.season(reign)
+    shown = season_page(reign)
     expect shown.starts_with("== COPY {reign.copy_number} OF 100")
     expect row_starting(shown, "In store") == amounts(reign.stores)
     expect between(shown, "Correction fluid: ", " ") == "{reign.dabs}"
 
     for index, department in Department.all {
-      why = screen.explanation(reign.memo, department)
+      why = answers.explanation(reign.memo, department)
       for part in Part.all {
         place = Place { department, part }
         word = reign.memo.word(place)
@@ -110,7 +111,7 @@ test "all that the deputy is told can be read off the screen" {
       }
     }
 
-    auguries = screen.omens(reign)
+    auguries = answers.omens(reign)
     for omen in reign.omens() {
       expect auguries.contains("{capitalized(omen.hazard.title)}, at copy {omen.copy_number} ")
       expect auguries.contains("Its own force in year {omen.year} ")

@@ -10,8 +10,10 @@ import ./orders { Mending }
 import ./paths { openings }
 import ./prose { paragraph }
 import ./reign { Event, Reign, season_of, seasons_per_age }
-import ./screen
+import ./screen/answers
 import ./screen/news
+import ./screen/refusals
+import ./screen/season { outlook, season_page }
 import ./word { damaged_copies }
 
 pub type Game {
@@ -32,7 +34,7 @@ pub fn Game.new(seed: u64) -> Game uses nothing {
 pub fn Game.is_over(self) -> Bool { @has_quit or @reign.is_over() }
 
 pub fn Game.opening(self) -> Text uses nothing {
-  "THE HUNDREDTH COPY (seed {@seed})\n\n{manual.welcome}\n\n{screen.season(@reign)}"
+  "THE HUNDREDTH COPY (seed {@seed})\n\n{manual.welcome}\n\n{season_page(@reign)}"
 }
 
 pub fn Game.answer(edit self, line: Str) -> Text uses nothing {
@@ -48,22 +50,21 @@ pub fn Game.answer(edit self, line: Str) -> Text uses nothing {
     :next(seasons) => @pass_seasons(seasons, is_delegated: false)
     :wait => @wait()
     :delegate(seasons) => @pass_seasons(seasons, is_delegated: true)
-    :hint => screen.hint(@reign, deputy.advice(@reign))
+    :hint => answers.hint(@reign, deputy.advice(@reign))
     :mend(mending) => @mend(mending)
     :vow(creed) => @make_vow(creed)
     :coax(name, other) => @coax(name, other)
-    :why(department) => screen.explanation(@reign.memo, department)
+    :why(department) => answers.explanation(@reign.memo, department)
     :paths_from(name) => {
-      place = @reign.memo.find(name) else return screen.unknown_word
-      screen.paths(@reign.memo, openings(@reign).filter(path => path.place == place))
+      place = @reign.memo.find(name) else return refusals.unknown_word
+      answers.paths(@reign.memo, openings(@reign).filter(path => path.place == place))
     }
     :paths_to(creed) =>
-      screen.paths(@reign.memo, openings(@reign).filter(path => path.creed == creed))
-    :show_memo => screen.season(@reign)
-    :show_creeds => screen.creeds(@reign)
-    :show_omens => screen.omens(@reign)
-    :show_chronicle if @chronicle.ages.is_empty() => "The first age has not yet ended.\n"
-    :show_chronicle => @chronicle.ages.map(age => age.account).join("\n")
+      answers.paths(@reign.memo, openings(@reign).filter(path => path.creed == creed))
+    :show_memo => season_page(@reign)
+    :show_creeds => answers.creeds(@reign)
+    :show_omens => answers.omens(@reign)
+    :show_chronicle => answers.chronicle(@chronicle.ages)
     :help => "{manual.help}\n"
     :quit => {
       @has_quit = true
@@ -137,33 +138,33 @@ fn Game.mend(edit self, mending: Mending) -> Text {
     }
   }
 
-  place = @reign.memo.find(mending.name) else return screen.unknown_word
+  place = @reign.memo.find(mending.name) else return refusals.unknown_word
   remedy = mending.request.remedy_for(@reign.memo.word(place))
   if not mending.is_insisting and @reign.revolt_peril(remedy, place) is some(peril) {
-    return screen.revolt_warning(@reign.memo.spelling(place), peril)
+    return refusals.revolt_warning(@reign.memo.spelling(place), peril)
   }
 
   events = @reign.apply(remedy, place) catch refusal {
-    return screen.refusal(@reign, remedy, place, refusal)
+    return refusals.of_remedy(@reign, remedy, place, refusal)
   }
 
   told = @announce(events)
-  if not @reign.is_over() { return told + screen.outlook(@reign) }
+  if not @reign.is_over() { return told + outlook(@reign) }
   told + @close_age() + @view()
 }
 
 fn Game.make_vow(edit self, creed: Creed) -> Text {
-  event = @reign.make_vow(creed) catch refusal { return screen.vow_refusal(refusal) }
+  event = @reign.make_vow(creed) catch refusal { return refusals.of_vow(refusal) }
   @announce([event])
 }
 
 fn Game.coax(edit self, name: Str, other: Str) -> Text {
-  place = @reign.memo.find(name) else return screen.unknown_word
+  place = @reign.memo.find(name) else return refusals.unknown_word
   event = @reign.coax(place, place.sense_of(other)) catch refusal {
-    return screen.coax_refusal(@reign, place, refusal)
+    return refusals.of_coax(@reign, place, refusal)
   }
 
-  @announce([event]) + screen.outlook(@reign)
+  @announce([event]) + outlook(@reign)
 }
 
 fn Game.announce(edit self, events: [Event]) -> Text {
@@ -174,6 +175,6 @@ fn Game.announce(edit self, events: [Event]) -> Text {
 fn Game.close_age(edit self) -> Text { "\n{@chronicle.close_age(@reign)}\n" }
 
 fn Game.view(self) -> Text {
-  if not @reign.is_over() { return screen.season(@reign) }
+  if not @reign.is_over() { return season_page(@reign) }
   epilogue(@reign, @chronicle.ages) + "\nTo live this reign again, start with --seed {@seed}.\n"
 }

@@ -15,6 +15,8 @@ pub fn listed(items: [Text]) -> Text {
   "{items[..items.size - 1].join(", ")} and {items[items.size - 1]}"
 }
 
+pub fn in_dabs(count: Int) -> Text { count.with_noun("dab", "dabs") }
+
 expect listed(["a"]) == "a" and listed(["a", "b", "c"]) == "a, b and c"
 expect paragraph("a b", "  ") == "  a b\n"
 expect paragraph("word ".repeat(20)).lines().map(line => line.size) == [74, 24]

@@ -8,7 +8,7 @@ import ../helpers/screens {
 }
 import ../helpers/typing { play }
 import ../prose { listed }
-import ../screen
+import ../screen/season { season_page }
 import ../vocabulary { capitalized }
 
 // How the screen says that something is one, two or three copies away.
@@ -75,8 +75,8 @@ fn check_warnings(reign: Reign, shown: Str) -> Int {
         .join(", ")
       expect warnings[index].starts_with("  {when}  {names.pad_end(7)} -> {sentence} ")
 
-      before = sentence_figures(screen.season(eve), department)
-      then = sentence_figures(screen.season(later), department)
+      before = sentence_figures(season_page(eve), department)
+      then = sentence_figures(season_page(later), department)
       expect figures(warnings[index]) == [0, 1, 2].map(column => then[column] - before[column])
       if later.copy_number == 100 { turns_at_the_end += 1 }
     }
@@ -109,7 +109,7 @@ fn check_hallowings(reign: Reign, shown: Str) -> Int {
 
 test "the words that will turn are just those that do, and the ledger changes as their rows say" {
   set_time_limit(120s)
-  at_the_end = positions(reigns: 12).map(reign => check_warnings(reign, screen.season(reign)))
+  at_the_end = positions(reigns: 12).map(reign => check_warnings(reign, season_page(reign)))
   expect at_the_end.sum() > 0
 }
 
@@ -117,7 +117,7 @@ test "a warning's figures are what rescuing its words prevents, and no change is
   set_time_limit(120s)
   var shared_sentences = 0, double_turns = 0
   for reign in positions(reigns: 6) {
-    shown = screen.season(reign)
+    shown = season_page(reign)
     for (copies, when) in distances {
       (eve, later) = (left_alone(reign, copies - 1), left_alone(reign, copies))
       if later.is_over() { continue }
@@ -163,7 +163,7 @@ test "two words of a sentence that turn at once share a row, which always fits i
     for verb_word in ripe_words(verb) {
       for noun_word in ripe_words(noun) {
         page = Memo {}.with_word(verb, verb_word).with_word(noun, noun_word)
-        shown = screen.season(Reign { fate: 1, memo: page })
+        shown = season_page(Reign { fate: 1, memo: page })
         [row] = shown.lines().filter(line => line.contains(" -> ")) else panic("not one row")
         expect row.starts_with("  next  {page.spelling(verb)}, {page.spelling(noun)} -> ")
         expect row.size == 78
@@ -176,7 +176,7 @@ test "an omen names each disaster of the next three copies, at the price that it
   set_time_limit(120s)
   var repriced = 0, fatal = 0, omens_at_the_end = 0
   for reign in positions(reigns: 12) {
-    lines = lines_starting(screen.season(reign), "Omen:")
+    lines = lines_starting(season_page(reign), "Omen:")
     expect lines.all(line => distances.any(((_, when)) => line.contains("({when})")))
     for (copies, when) in distances {
       later = left_alone(reign, copies)
@@ -190,7 +190,7 @@ test "an omen names each disaster of the next three copies, at the price that it
 
       price = "{cost} {hazard.store.name}"
       expect said == ["Omen: {hazard.title} ({when}). If you do nothing, it costs {price}."]
-      expect row_starting(screen.season(later), "   ! {hazard.title.upper_ascii()} STRIKES")
+      expect row_starting(season_page(later), "   ! {hazard.title.upper_ascii()} STRIKES")
         == amounts(hazard.store.by(-cost))
 
       if later.disaster_now()?.cost(reign.memo) != cost { repriced += 1 }
@@ -247,7 +247,7 @@ test "the portents are just the changes of ruler that come, and name the sacred 
       expected.push(portent)
     }
 
-    expect portents_in(screen.season(reign)) == expected
+    expect portents_in(season_page(reign)) == expected
     counts.add(expected.size)
   }
 
@@ -315,7 +315,7 @@ test "a change of ruler that would come after the hundredth copy isn't foretold"
 
 test "the words that are soon to be sacred are just those that become so, and when" {
   set_time_limit(120s)
-  at_the_end = positions(reigns: 12).map(reign => check_hallowings(reign, screen.season(reign)))
+  at_the_end = positions(reigns: 12).map(reign => check_hallowings(reign, season_page(reign)))
   expect at_the_end.sum() > 0
 }
 

@@ -4,7 +4,7 @@ import ../game { Game }
 import ../helpers/pages { payee, with_errors }
 import ../helpers/screens { ledger_ruler }
 import ../helpers/typing { follow_hints, game_after, play }
-import ../screen
+import ../screen/season { season_page }
 
 // The Wild rules this page.
 fn wild_page() -> Memo { with_errors(Memo {}, ["stag", "ram", "cows"], age: 12) }
@@ -61,7 +61,7 @@ test "a vow that has had its seasons goes on counting, and asks only that the Of
   vow = Vow { creed: :wild, seasons: 71 }
   var reign = Reign { fate: 1, copy_number: 90, memo: wild_page(), vow }
   _ = reign.pass_season()
-  expect screen.season(reign).contains("\nVow: the Wild has ruled 72 of 70 seasons. Now endure.\n")
+  expect season_page(reign).contains("\nVow: the Wild has ruled 72 of 70 seasons. Now endure.\n")
 }
 
 test "the vow's line counts the seasons whose ledger its creed ruled" (seed: u64, delay: Delay) {

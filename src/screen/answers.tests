@@ -1,12 +1,20 @@
-// These tests read the text that a player reads, and hold it against what really happens.
-import ./disaster { Disaster, Hazard }
-import ./helpers/pages { payee, with_errors }
-import ./helpers/playing { blow, left_alone, positions }
-import ./helpers/screens {
-  amounts, between, column_totals, figures, lines_of, lines_starting, on_one_line, row_starting,
+// 'why', 'omens' and 'creeds'.
+import ../disaster { Disaster, Hazard }
+import ../game { Game }
+import ../helpers/pages { payee, with_errors }
+import ../helpers/playing { blow, left_alone, positions }
+import ../helpers/screens {
+  amounts, between, column_totals, figures, lines_of, lines_starting, row_starting,
 }
-import ./vocabulary { Sense }
-import ./word { Damage, Word }
+import ../helpers/typing { game_after, play_until }
+import ../vocabulary { Sense }
+import ../word { Damage, Word }
+
+fn page_reading(department: Department, verb: Sense, noun: Sense) -> Memo {
+  Memo {}
+    .with_word(Place { department, part: :verb }, Word { sense: verb })
+    .with_word(Place { department, part: :noun }, Word { sense: noun })
+}
 
 // The rows that `omens` lists for the disaster of this copy, ending with their total.
 fn bill(reign: Reign, copy_number: Int) -> List<Text> {
@@ -15,36 +23,6 @@ fn bill(reign: Reign, copy_number: Int) -> List<Text> {
   lines = lines_of(rest)
   total = lines.find_where(line => line.starts_with("  In all")) else panic("no total")
   copy lines[1..=total]
-}
-
-test "the causes that 'omens' lists add up to what the disaster takes, and hold until it does" {
-  set_time_limit(120s)
-  var warded_off = 0
-  for reign in positions(reigns: 12) {
-    for copies in 0..=3 {
-      later = left_alone(reign, copies)
-      if later.is_over() { continue }
-
-      rows = bill(reign, later.copy_number)
-      (hazard, cost) = blow(later) else {
-        expect rows == []
-        continue
-      }
-
-      expect figures(rows[rows.size - 1]) == amounts(hazard.store.by(-cost))
-      expect column_totals(rows[..rows.size - 1]) == amounts(hazard.store.by(-cost))
-      expect rows == bill(later, later.copy_number)
-      if rows.any(line => line.starts_with("  Spare protection")) { warded_off += 1 }
-    }
-  }
-
-  expect warded_off > 0
-}
-
-fn page_reading(department: Department, verb: Sense, noun: Sense) -> Memo {
-  Memo {}
-    .with_word(Place { department, part: :verb }, Word { sense: verb })
-    .with_word(Place { department, part: :noun }, Word { sense: noun })
 }
 
 test "'why' gives each word's share of all 192 readings, and the shares add up" {
@@ -102,26 +80,6 @@ test "a spurned noun counts against the Office" {
   expect why.lines()[1..4].map(line => figures(line)) == [[3, 0, -1], [1, -1, -2], [4, -1, -3]]
 }
 
-test "each row of the ledger is its own sentence's, and their sum is what the season does" {
-  set_time_limit(120s)
-  for reign in positions(reigns: 6) {
-    shown = season(reign)
-    lines = lines_of(shown)
-    for index, department in Department.all {
-      reading = reign.memo.reading(department)
-      expect lines[index + 1][5..].starts_with(reign.memo.printed_sentence(department))
-      expect figures(lines[index + 1]) == amounts(reading.effect())
-      expect lines[index + 1].contains("*") == (reading != department.founding_reading())
-    }
-
-    bottom = lines.find_where(line => line.starts_with("This season")) else panic("no total")
-    (total, held) = (column_totals(lines[1..bottom]), row_starting(shown, "In store"))
-    expect figures(lines[bottom]) == total
-    expect amounts(left_alone(reign, 1).stores)
-      == [0, 1, 2].map(column => min(held[column] + total[column], 150))
-  }
-}
-
 test "'why' says when an error is sacred, and whose word it is turning into" {
   for (age, status) in [(11, "may become"), (12, "is")] {
     page = Memo {}.with_word(payee, Word { sense: 1, age, damage: Damage { toward: 2, wear: 1 } })
@@ -130,6 +88,48 @@ test "'why' says when an error is sacred, and whose word it is turning into" {
         + "'stag' is wearing toward 'stars', a word of the College.\n"
     )
   }
+}
+
+test "'why' traces a sentence to its words, and says where a damaged one is heading" {
+  var game = Game(1)
+  rows = game.answer("why 1").lines()[1..4].map(line => figures(line))
+  expect rows == [[0, -5, 0], [-2, 2, 4], [-2, -3, 4]]
+  expect game.answer("why 3").contains("makes the flood cost 8 less")
+
+  place = play_until(edit game, word => word.damage is not none)
+  later = game.reign.memo.ripened(3).spelling(place)
+  expect game.answer("why {Int(place.department) + 1}").contains("wearing toward '{later}'")
+}
+
+test "the causes that 'omens' lists add up to what the disaster takes, and hold until it does" {
+  set_time_limit(120s)
+  var warded_off = 0
+  for reign in positions(reigns: 12) {
+    for copies in 0..=3 {
+      later = left_alone(reign, copies)
+      if later.is_over() { continue }
+
+      rows = bill(reign, later.copy_number)
+      (hazard, cost) = blow(later) else {
+        expect rows == []
+        continue
+      }
+
+      expect figures(rows[rows.size - 1]) == amounts(hazard.store.by(-cost))
+      expect column_totals(rows[..rows.size - 1]) == amounts(hazard.store.by(-cost))
+      expect rows == bill(later, later.copy_number)
+      if rows.any(line => line.starts_with("  Spare protection")) { warded_off += 1 }
+    }
+  }
+
+  expect warded_off > 0
+}
+
+test "the bill of a disaster that is more than warded off adds up to nothing" {
+  var game = game_after(3, "deputy 6")
+  rows = game.answer("omens").lines()[1..].map(line => figures(line))
+  expect rows[rows.size - 1] == [0, 0, 0]
+  expect [0, 1, 2].map(column => rows.sum(row => row[column])) == [0, 0, 0]
 }
 
 test "'creeds' lists each error under its creed, and crowns only the ruler" {
