@@ -1,9 +1,10 @@
 // The solemn record of a reign, written an age at a time.
 import ./creed { Creed }
 import ./disaster { Disaster, Hazard }
+import ./event { Event, Report }
 import ./memo { Memo, Place }
 import ./prose { listed, paragraph }
-import ./reign { Event, Reign }
+import ./reign { Reign }
 import ./scenes { scene }
 import ./stores { Store, Stores }
 import ./vocabulary { Reading, capitalized }
@@ -25,17 +26,27 @@ pub data Age { name: Text, account: Text }
 
 pub type Chronicle {
   pub readonly ages: List<Age> = [],
-  events: List<Event> = [],  // What has happened since the last age was written.
+
+  // What has happened since the last age was written, and who ruled each of those seasons.
+  events: List<Event> = [],
+  rulers: List<Creed?> = [],
 
   // What has been said already, so that the chronicle doesn't repeat itself.
   quoted: List<Reading> = [],
-  ruler: Creed? = none,
+  credited: Creed? = none,
   fortune: Text = "",
 }
 
 pub fn Chronicle.new() -> Chronicle { Chronicle {} }
 
-pub fn Chronicle.witness(edit self, event: Event) { @events.push(event) }
+pub fn Chronicle.witness(edit self, report: Report) {
+  // Each season that is reported counts once, for its own ruler, and nothing else counts.
+  claim @rulers
+    == if report.obeyed is some(season) { old @rulers + [season.ruler] } else { old @rulers }
+
+  @events.extend(report.events)
+  if report.obeyed is some(season) { @rulers.push(season.ruler) }
+}
 
 // Writes up the age that has just ended, and returns its account.
 pub fn Chronicle.close_age(edit self, reign: Reign) -> Text {
@@ -44,7 +55,7 @@ pub fn Chronicle.close_age(edit self, reign: Reign) -> Text {
   // An age is never credited to a creed, or to none, if another ruled more of its seasons.
   claim every accession(credited) returned _ {
     every rival: Creed? {
-      seasons_ruled(old @events, rival) <= seasons_ruled(old @events, credited)
+      seasons_ruled(old @rulers, rival) <= seasons_ruled(old @rulers, credited)
     }
   }
 
@@ -62,10 +73,9 @@ pub fn Chronicle.close_age(edit self, reign: Reign) -> Text {
   lines.append(@quote(candidates.map(place => reign.memo.reading(place.department))))
   lines.append(history(@events, reign))
 
-  rulers = rulers_obeyed(@events)
-  ruler = if rulers.is_empty() { @ruler } else { dominant(rulers) }
-  if ruler != @ruler { lines.push(accession(ruler)) }
-  @ruler = ruler
+  ruler = if @rulers.is_empty() { @credited } else { dominant(@rulers) }
+  if ruler != @credited { lines.push(accession(ruler)) }
+  @credited = ruler
 
   fortune = fortunes(reign.stores)
   if fortune != @fortune and not reign.is_over() { lines.push(fortune) }
@@ -75,23 +85,13 @@ pub fn Chronicle.close_age(edit self, reign: Reign) -> Text {
   account = "  {heading}\n" + paragraph(lines.join(" "), "  | ")
   @ages.push(Age { name, account })
   @events.clear()
+  @rulers.clear()
   account
 }
 
-spec fn seasons_ruled(events: [Event], ruler: Creed?) -> Int {
-  events.count(event => event == :obeyed(ruler))
-}
-
-// The ruler of each season, in order.
-fn rulers_obeyed(events: [Event]) -> List<Creed?> {
-  claim every ruler: Creed? { tally(result, ruler) == seasons_ruled(events, ruler) }
-
-  var rulers = List<Creed?>()
-  for event in events {
-    if event is :obeyed(ruler) { rulers.push(ruler) }
-  }
-
-  rulers
+// The claim counts for itself, so that a slip in `tally` can't hide.
+spec fn seasons_ruled(rulers: [Creed?], ruler: Creed?) -> Int {
+  rulers.count(obeyed => obeyed == ruler)
 }
 
 fn tally(rulers: [Creed?], ruler: Creed?) -> Int { rulers.count(other => other == ruler) }
@@ -189,7 +189,7 @@ fn history(events: [Event], reign: Reign) -> List<Text> {
       :hallowed(change) => holy.push(change.was.upper_ascii())
       :revolt(change) => defiled.push(change.was.upper_ascii())
       :rescued(_) | :restored(_) | :coaxed(_) => strokes += 1
-      :obeyed(_) | :misread(_) | :new_ruler(_) | :fluid_issued | :vowed(_) => {}
+      :misread(_) | :new_ruler(_) | :fluid_issued | :vowed(_) => {}
     }
   }
 

@@ -1,12 +1,13 @@
 // The ages: what each is called, what it records, and whom it is credited to.
 import ./disaster { disaster_of_year }
+import ./event { Change }
 import ./game { Game }
 import ./helpers/pages { with_errors }
 import ./helpers/playing { left_alone, positions }
 import ./helpers/screens { ledger_ruler, without_margin, words_after }
 import ./helpers/typing { follow_hints, game_after, play }
 import ./memo { places }
-import ./reign { Change, on_the_brink }
+import ./reign { on_the_brink }
 import ./vocabulary { Department }
 
 // How the chronicle ends its sentence on each disaster that it takes lightly.
@@ -79,15 +80,15 @@ test "words make the names of ages" {
 test "an age is never named for an error that was put right" {
   change = Change { place: places[1], was: "staff", reading: Memo {}.reading(:payroll) }
   var chronicle = Chronicle()
-  chronicle.witness(:misread(change))
+  chronicle.witness(Report { events: [:misread(change)] })
   expect chronicle.close_age(Reign(1)).contains("THE FIRST AGE, CALLED THE AGE OF LITTLE NOTE")
 }
 
 test "an age records its own disasters and revolts, and not those of the age before" {
   change = Change { place: places[1], was: "stag", reading: Memo {}.reading(:payroll) }
   var chronicle = Chronicle()
-  chronicle.witness(:struck(Disaster { hazard: :flood, year: 2, copy_number: 6 }, 30))
-  chronicle.witness(:revolt(change))
+  flood = Disaster { hazard: :flood, year: 2, copy_number: 6 }
+  chronicle.witness(Report { events: [:struck(flood, 30), :revolt(change)] })
   first = without_margin(chronicle.close_age(Reign(1)))
   expect first.contains("In year 2 came the flood, and the harvest went by")
   expect first.contains("laid the brush upon STAG")
@@ -164,7 +165,7 @@ test "a disaster is told as heavy just if it cost 20, or cost anything as its st
     for (food, money, loyalty) in [(1, 1, 1), (0, 1, 1), (1, 0, 1), (1, 1, 0), (-3, -3, -3)] {
       var reign = on_the_brink(position, Stores { food, money, loyalty }), chronicle = Chronicle()
       cost = due.cost(reign.memo)
-      for event in reign.pass_season() { chronicle.witness(event) }
+      chronicle.witness(reign.pass_season())
       ran_out = reign.stores.amount(due.hazard.store) <= 0
       if cost < 20 {
         met.add((cost.sign(), ran_out, reign.outcome == :fell(due.hazard.store)))

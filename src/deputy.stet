@@ -4,8 +4,9 @@
 import random
 import ./creed { creed_at }
 import ./disaster { Disaster }
+import ./event { Event, Report }
 import ./memo { Place, places }
-import ./reign { Event, Reign, Remedy, ordinary_season, season_effect, season_of, store_limit }
+import ./reign { Reign, Remedy, ordinary_season, season_effect, season_of, store_limit }
 import ./stores { Store }
 import ./word { Word, damaged_copies }
 
@@ -149,7 +150,7 @@ fn best_order(reign: Reign, omens: [Disaster]) -> Advice? {
 }
 
 // Follows all of the deputy's advice for this copy, and then passes the season.
-pub fn serve_season(edit reign: Reign) -> List<Event> {
+pub fn serve_season(edit reign: Reign) -> Report {
   require not reign.is_over()
   claim reign.fate == old reign.fate
 
@@ -166,7 +167,8 @@ pub fn serve_season(edit reign: Reign) -> List<Event> {
     events += reign.apply(given.remedy, given.place) catch _ { panic("advice is never refused") }
   }
 
-  events + reign.pass_season()
+  season = reign.pass_season()
+  Report { ..season, events: events + season.events }
 }
 
 // How a reign ends if the deputy holds the brush from the first copy.

@@ -5,11 +5,12 @@ import ./chronicle { Chronicle }
 import ./creed { Creed }
 import ./deputy
 import ./ending { epilogue }
+import ./event { Event, Report }
 import ./manual
 import ./orders { Mending }
 import ./paths { openings }
 import ./prose { paragraph }
-import ./reign { Event, Reign, season_of, seasons_per_age }
+import ./reign { Reign, season_of, seasons_per_age }
 import ./screen/answers
 import ./screen/news
 import ./screen/refusals
@@ -73,15 +74,21 @@ pub fn Game.answer(edit self, line: Str) -> Text uses nothing {
   }
 }
 
-// What there is to tell of a season. `account` is empty unless an age of the chronicle ended.
+// What there is to tell of a season or an order. `account` is empty unless an age of the chronicle
+// ended.
 data Tidings { events: List<Event>, account: Text }
 
 fn Game.pass_season(edit self, is_delegated: Bool) -> Tidings {
-  ends_age = @reign.copy_number % seasons_per_age == 0
-  events = if is_delegated { deputy.serve_season(edit @reign) } else { @reign.pass_season() }
-  for event in events { @chronicle.witness(event) }
-  account = if ends_age or @reign.is_over() { @close_age() } else { "" }
-  Tidings { events, account }
+  report = if is_delegated { deputy.serve_season(edit @reign) } else { @reign.pass_season() }
+  @record(report)
+}
+
+// All that happens reaches the chronicle through here.
+fn Game.record(edit self, report: Report) -> Tidings {
+  @chronicle.witness(report)
+  ends_age = report.obeyed is some(season) and season.copy_number % seasons_per_age == 0
+  account = if ends_age or @reign.is_over() { "\n{@chronicle.close_age(@reign)}\n" } else { "" }
+  Tidings { events: report.events, account }
 }
 
 fn after_enter(game: Game) -> Game? {
@@ -149,8 +156,7 @@ fn Game.mend(edit self, mending: Mending) -> Text {
   }
 
   told = @announce(events)
-  if not @reign.is_over() { return told + outlook(@reign) }
-  told + @close_age() + @view()
+  told + if @reign.is_over() { @view() } else { outlook(@reign) }
 }
 
 fn Game.make_vow(edit self, creed: Creed) -> Text {
@@ -167,12 +173,10 @@ fn Game.coax(edit self, name: Str, other: Str) -> Text {
   @announce([event]) + outlook(@reign)
 }
 
-fn Game.announce(edit self, events: [Event]) -> Text {
-  for event in events { @chronicle.witness(event) }
-  news.in_full(events)
+fn Game.announce(edit self, take events: List<Event>) -> Text {
+  tidings = @record(Report { events })
+  news.in_full(tidings.events) + tidings.account
 }
-
-fn Game.close_age(edit self) -> Text { "\n{@chronicle.close_age(@reign)}\n" }
 
 fn Game.view(self) -> Text {
   if not @reign.is_over() { return season_page(@reign) }

@@ -3,6 +3,7 @@ part reign/brush, reign/coax, reign/foresight, reign/vow
 
 import ./creed { Creed, ruling_creed, smudges_unseat_nobody }
 import ./disaster { Disaster, disaster_of_year }
+import ./event { Change, Coaxing, Event, ObeyedSeason, Report }
 import ./memo {
   Memo, Part, Place, changed_fairly, copier_luck, places, ran_its_course, wore_gradually,
 }
@@ -36,24 +37,6 @@ pub fn season_of(copy_number: CopyNumber) -> Season { Season.all[(copy_number - 
 pub fn year_of(copy_number: CopyNumber) -> Int { (copy_number - 1) / 4 + 1 }
 
 pub type Outcome = reigning | survived | fell(Store)
-
-pub data Change { place: Place, was: Text, reading: Reading }
-
-// `printed` is the word's sentence as it looks just after the coax.
-pub data Coaxing { was: Text, toward: Text, printed: Text }
-
-pub type Event =
-  | obeyed(ruler: Creed?)  // The Office has lived by the page for a season, fatal or not.
-  | misread(Change)
-  | rescued(Change)
-  | restored(Change)
-  | hallowed(Change)  // An error has become sacred.
-  | revolt(Change)    // A sacred error was restored.
-  | struck(Disaster, cost: Int)
-  | new_ruler(Creed?)
-  | fluid_issued
-  | vowed(Creed)
-  | coaxed(Coaxing)
 
 // All luck comes from `fate` and the copy's number, so nothing that the Keeper does can change it.
 pub type Reign {
@@ -144,7 +127,7 @@ pub spec fn Reign.would_last_season(self) -> Bool {
 }
 
 // The Office obeys this copy for a season. Then, if it still stands, the next copy is made.
-pub fn Reign.pass_season(edit self) -> List<Event> {
+pub fn Reign.pass_season(edit self) -> Report {
   require not @is_over()
   claim @fate == old @fate and @last_coaxed == old @last_coaxed
   claim every index in 0..24 { changed_fairly((old @memo).words[index], @memo.words[index]) }
@@ -172,7 +155,7 @@ pub fn Reign.pass_season(edit self) -> List<Event> {
     @dabs == min(old @dabs + if ruling_creed(@memo) == :lore { 4 } else { 3 }, 6)
   }
 
-  claim every event in result { event is not :revolt(_) }
+  claim every event in result.events { event is not :revolt(_) }
 
   // The season counts toward a vow just if its creed ruled the page that was obeyed, fatal or not.
   claim if old @vow is some(was) {
@@ -183,23 +166,23 @@ pub fn Reign.pass_season(edit self) -> List<Event> {
     @vow is none
   }
 
-  // The chronicle is told of the season once, and of that same ruler.
-  claim result.first() == :obeyed(ruling_creed(old @memo))
-  claim every index in 1..result.size { result[index] is not :obeyed(_) }
+  // The chronicle is told of the season, and of that same ruler.
+  claim result.obeyed
+    == ObeyedSeason { copy_number: old @copy_number, ruler: ruling_creed(old @memo) }
 
-  ruler = ruling_creed(@memo)
-  var events: List<Event> = [:obeyed(ruler)]
+  obeyed = ObeyedSeason { copy_number: @copy_number, ruler: ruling_creed(@memo) }
+  var events = List<Event>()
   if @disaster_now() is some(due) { events.push(:struck(due, due.cost(@memo))) }
-  if edit @vow is some(vow) and ruler == vow.creed { vow.seasons += 1 }
+  if edit @vow is some(vow) and obeyed.ruler == vow.creed { vow.seasons += 1 }
   @stores = @stores.plus(@forecast()).at_most(store_limit)
   if @stores.exhausted() is some(store) {
     @outcome = :fell(store)
-    return events
+    return Report { events, obeyed }
   }
 
   if @copy_number == last_copy {
     @outcome = :survived
-    return events
+    return Report { events, obeyed }
   }
 
   before = @memo
@@ -212,11 +195,11 @@ pub fn Reign.pass_season(edit self) -> List<Event> {
     events.push(:fluid_issued)
   }
 
-  events
+  Report { events, obeyed }
 }
 
 fn page_events(before: Memo, after: Memo) -> List<Event> {
-  claim every event in result { event is not :revolt(_) | :obeyed(_) }
+  claim every event in result { event is not :revolt(_) }
 
   var events = List<Event>()
   for place in places {

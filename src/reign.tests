@@ -64,7 +64,8 @@ test "three dabs come each spring, up to what the bottle holds" {
 test "an error becomes sacred in its twelfth copy, and a Founder's word never does" {
   var reign = reign_with(Word { sense: 1, age: 11 })
   expect not reign.memo.word(payee).is_sacred()
-  expect reign.pass_season().any(event => event is :hallowed(change) and change.was == "stag")
+  expect reign.pass_season().events
+    .any(event => event is :hallowed(change) and change.was == "stag")
   expect reign.memo.printed_sentence(:payroll) == "Pay the STAG."
   expect not Word { age: 99 }.is_sacred()
 }
@@ -77,6 +78,6 @@ test "a ruling creed brings its blessing" {
 
   college = with_errors(Memo {}, ["stars", "brain", "charts"], young)
   var reign = Reign { fate: 1, copy_number: 4, memo: college, dabs: 0 }
-  expect reign.pass_season().any(event => event == :new_ruler(:lore))
+  expect reign.pass_season().events.any(event => event == :new_ruler(:lore))
   expect reign.dabs == 4
 }

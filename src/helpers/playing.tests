@@ -59,7 +59,7 @@ pub fn survives_enter(reign: Reign) -> Bool { left_alone(reign, 1).outcome is no
 pub fn blow(reign: Reign) -> (Hazard, Int)? {
   if reign.is_over() { return none }
   var later = copy reign
-  for event in later.pass_season() {
+  for event in later.pass_season().events {
     if event is :struck(due, cost) { return (due.hazard, cost) }
   }
 

@@ -212,7 +212,7 @@ test "a disaster is seen three copies ahead, and costs what the page then forete
       foretold.get_or_insert(omen.copy_number, []).push(cost)
     }
 
-    for event in reign.pass_season() {
+    for event in reign.pass_season().events {
       :struck(_, cost) = event else continue
       expect foretold.get(now) == [cost, cost, cost, cost]
     }

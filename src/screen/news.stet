@@ -1,7 +1,8 @@
 // The news of what has happened, in a season or at the Keeper's order.
+import ../event { Event }
 import ../memo { places }
 import ../prose { paragraph }
-import ../reign { Event, Reign, revolt_cost, seasons_vowed }
+import ../reign { Reign, revolt_cost, seasons_vowed }
 import ../scenes { scene }
 import ../stores { Stores }
 import ../vocabulary { capitalized }
@@ -10,7 +11,6 @@ import ../vocabulary { capitalized }
 pub fn in_full(events: [Event]) -> Text {
   var out = ""
   for index, event in events {
-    if event is :obeyed(_) { continue }
     out += paragraph(headline(event))
 
     // Two words of a sentence that turn at once share a scene, which goes under the second.
@@ -35,7 +35,6 @@ pub fn in_brief(events: [Event]) -> Text {
 
 fn headline(event: Event) -> Text {
   match event {
-    :obeyed(_) => panic("only the chronicle hears of an obeyed season")
     :misread(change) => "'{change.was}' has turned: \"{change.reading.sentence()}\""
     :rescued(change) => "You touch up '{change.was}': \"{change.reading.sentence()}\""
     :restored(change) => "You paint out '{change.was}': \"{change.reading.sentence()}\""
