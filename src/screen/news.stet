@@ -1,55 +1,80 @@
 // The news of what has happened, in a season or at the Keeper's order.
-import ../event { Event }
+import ../event { Change, Event }
 import ../memo { places }
 import ../prose { paragraph }
 import ../reign { Reign, revolt_cost, seasons_vowed }
 import ../scenes { scene }
 import ../stores { Stores }
-import ../vocabulary { capitalized }
+import ../vocabulary { Reading, capitalized }
+
+// How an event is told. `scene_of` is the reading whose scene goes under the headline, and a
+// routine story is left out of the news in brief.
+data Story { headline: Text, scene_of: Reading? = none, is_routine: Bool = false }
+
+fn story(event: Event) -> Story {
+  match event {
+    :misread(change) => Story {
+      headline: "'{change.was}' has turned: {quoted(change)}",
+      scene_of: change.reading,
+    }
+    :rescued(change) => Story { headline: "You touch up '{change.was}': {quoted(change)}" }
+    :restored(change) => Story {
+      headline: "You paint out '{change.was}': {quoted(change)}",
+      scene_of: change.reading,
+    }
+    :hallowed(change) => Story {
+      headline: "Nobody now doubts '{change.was.upper_ascii()}'. It has become sacred.",
+    }
+    :revolt(change) => Story {
+      headline: "You paint out '{change.was.upper_ascii()}': {quoted(change)} REVOLT! Desks are "
+        + "piled across the stairs, and your effigy is laminated. Loyalty -{revolt_cost}.",
+    }
+    :new_ruler(some(creed)) => Story {
+      headline: "{capitalized(creed.title)} now rules the Office: {creed.blessing()}.",
+    }
+    :new_ruler(none) => Story { headline: "No creed now rules the Office." }
+    :struck(due, cost) => Story {
+      headline: "{capitalized(due.hazard.title)} came, and cost {cost} {due.hazard.store.name}.",
+    }
+    :fluid_issued => Story {
+      headline: "Stationery issues the year's correction fluid.",
+      is_routine: true,
+    }
+    :vowed(creed) => Story {
+      headline: "You vow that {creed.title} will rule for {seasons_vowed} seasons.",
+    }
+    :coaxed(smudge) => Story {
+      headline: "You smudge '{smudge.was}' toward '{smudge.toward}': \"{smudge.printed}\"",
+    }
+  }
+}
+
+fn quoted(change: Change) -> Text { "\"{change.reading.sentence()}\"" }
 
 // The news of one season, or of one order.
 pub fn in_full(events: [Event]) -> Text {
+  stories = events.map(event => story(event))
   var out = ""
-  for index, event in events {
-    out += paragraph(headline(event))
+  for index, told in stories {
+    out += paragraph(told.headline)
 
     // Two words of a sentence that turn at once share a scene, which goes under the second.
-    (:misread(change) | :restored(change)) = event else continue
-    is_shared = events[index + 1..].any(later => {
-      later is :misread(other) and other.reading == change.reading
-    })
-
-    if not is_shared { out += paragraph(scene(change.reading), "    ") }
+    reading = told.scene_of else continue
+    is_shared = stories[index + 1..].any(later => later.scene_of == reading)
+    if not is_shared { out += paragraph(scene(reading), "    ") }
   }
 
   out
 }
 
-// The news in brief, without the scenes or the routine notices.
 pub fn in_brief(events: [Event]) -> Text {
-  events
-    .filter(event => event is :struck(_, _) | :misread(_) | :hallowed(_) | :new_ruler(_))
-    .map(event => paragraph(headline(event)))
-    .join("")
-}
-
-fn headline(event: Event) -> Text {
-  match event {
-    :misread(change) => "'{change.was}' has turned: \"{change.reading.sentence()}\""
-    :rescued(change) => "You touch up '{change.was}': \"{change.reading.sentence()}\""
-    :restored(change) => "You paint out '{change.was}': \"{change.reading.sentence()}\""
-    :hallowed(change) => "Nobody now doubts '{change.was.upper_ascii()}'. It has become sacred."
-    :revolt(change) => "You paint out '{change.was.upper_ascii()}': \"{change.reading.sentence()}\" REVOLT! Desks are "
-      + "piled across the stairs, and your effigy is laminated. Loyalty -{revolt_cost}."
-    :new_ruler(some(creed)) =>
-      "{capitalized(creed.title)} now rules the Office: {creed.blessing()}."
-    :new_ruler(none) => "No creed now rules the Office."
-    :struck(due, cost) =>
-      "{capitalized(due.hazard.title)} came, and cost {cost} {due.hazard.store.name}."
-    :fluid_issued => "Stationery issues the year's correction fluid."
-    :vowed(creed) => "You vow that {creed.title} will rule for {seasons_vowed} seasons."
-    :coaxed(smudge) => "You smudge '{smudge.was}' toward '{smudge.toward}': \"{smudge.printed}\""
+  var out = ""
+  for event in events {
+    told = story(event)
+    if not told.is_routine { out += paragraph(told.headline) }
   }
+
+  out
 }
 
 // Stands in for a page that is skipped, so that no word turns without having been seen damaged.
