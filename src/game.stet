@@ -12,7 +12,7 @@ import ./paths { openings }
 import ./prose { paragraph }
 import ./reign { Reign, season_of, seasons_per_age }
 import ./screen/answers
-import ./screen/news
+import ./screen/news { Bulletin, Tidings }
 import ./screen/refusals
 import ./screen/season { outlook, season_page }
 import ./word { damaged_copies }
@@ -74,10 +74,6 @@ pub fn Game.answer(edit self, line: Str) -> Text uses nothing {
   }
 }
 
-// What there is to tell of a season or an order. `account` is empty unless an age of the chronicle
-// ended.
-data Tidings { events: List<Event>, account: Text }
-
 fn Game.pass_season(edit self, is_delegated: Bool) -> Tidings {
   report = if is_delegated { deputy.serve_season(edit @reign) } else { @reign.pass_season() }
   @record(report)
@@ -87,7 +83,7 @@ fn Game.pass_season(edit self, is_delegated: Bool) -> Tidings {
 fn Game.record(edit self, report: Report) -> Tidings {
   @chronicle.witness(report)
   ends_age = report.obeyed is some(season) and season.copy_number % seasons_per_age == 0
-  account = if ends_age or @reign.is_over() { "\n{@chronicle.close_age(@reign)}\n" } else { "" }
+  account: Text? = if ends_age or @reign.is_over() { @chronicle.close_age(@reign) } else { none }
   Tidings { events: report.events, account }
 }
 
@@ -105,20 +101,18 @@ fn Game.pass_seasons(edit self, seasons: Int, is_delegated: Bool) -> Text {
   // This is the order that Enter gives.
   claim if seasons == 1 and not is_delegated { after_enter(old self) == self }
 
-  var out = ""
+  var bulletin = Bulletin()
   for passed in 0..seasons {
     invariant if passed == 0 { self == old self }
 
     // The Keeper has seen the first of these pages, and won't be shown the others.
-    if passed > 0 { out += news.fresh_smudges(@reign) }
+    if passed > 0 { bulletin.add(news.fresh_smudges(@reign)) }
 
-    tidings = @pass_season(is_delegated)
-    out += news.in_full(tidings.events) + tidings.account
+    bulletin.tell(@pass_season(is_delegated))
     if @reign.is_over() { break }
   }
 
-  gap = if out.is_empty() or out.ends_with("\n\n") { "" } else { "\n" }
-  out + gap + @view()
+  bulletin.above(@view())
 }
 
 fn Game.mend(edit self, mending: Mending) -> Text {
@@ -155,13 +149,13 @@ fn Game.mend(edit self, mending: Mending) -> Text {
     return refusals.of_remedy(@reign, remedy, place, refusal)
   }
 
-  told = @announce(events)
-  told + if @reign.is_over() { @view() } else { outlook(@reign) }
+  bulletin = @announce(events)
+  if @reign.is_over() { bulletin.above(@view()) } else { bulletin.text + outlook(@reign) }
 }
 
 fn Game.make_vow(edit self, creed: Creed) -> Text {
   event = @reign.make_vow(creed) catch refusal { return refusals.of_vow(refusal) }
-  @announce([event])
+  @announce([event]).text
 }
 
 fn Game.coax(edit self, name: Str, other: Str) -> Text {
@@ -170,12 +164,13 @@ fn Game.coax(edit self, name: Str, other: Str) -> Text {
     return refusals.of_coax(@reign, place, refusal)
   }
 
-  @announce([event]) + outlook(@reign)
+  @announce([event]).text + outlook(@reign)
 }
 
-fn Game.announce(edit self, take events: List<Event>) -> Text {
-  tidings = @record(Report { events })
-  news.in_full(tidings.events) + tidings.account
+fn Game.announce(edit self, take events: List<Event>) -> Bulletin {
+  var bulletin = Bulletin()
+  bulletin.tell(@record(Report { events }))
+  bulletin
 }
 
 fn Game.view(self) -> Text {

@@ -12,6 +12,8 @@ spec fn after_enters(game: Game, presses: Int) -> Game? {
   after_enter(try after_enters(game, presses - 1))
 }
 
+data WaitedSeason { tidings: Tidings, after: Reign }
+
 fn Game.wait(edit self) -> Text {
   require not @reign.is_over()
 
@@ -24,28 +26,39 @@ fn Game.wait(edit self) -> Text {
 
   // The last line is given that number, and just what each store gained or lost.
   claim news.waited.calls.size == 1
-  claim every news.waited(seasons, change) returned _ {
-    seasons == seasons_obeyed(old @reign, @reign)
+  claim every news.waited(count, change) returned _ {
+    count == seasons_obeyed(old @reign, @reign)
       and (old @reign.stores).plus(change) == @reign.stores
   }
 
   start = @reign
-  var reports = List<Text>(), first_smudges = ""
+  var seasons = List<WaitedSeason>()
   loop {
     invariant not @reign.is_over() and @reign.copy_number < spring
-    invariant @reign.copy_number == start.copy_number + reports.size
-    invariant after_enters(old self, reports.size) == self
+    invariant @reign.copy_number == start.copy_number + seasons.size
+    invariant after_enters(old self, seasons.size) == self
 
     tidings = @pass_season(is_delegated: false)
-    reports.push(news.in_brief(tidings.events) + tidings.account)
+    seasons.push(WaitedSeason { tidings, after: @reign })
     if @reign.is_over() or season_of(@reign.copy_number) is :spring { break }
-    if reports.size == 1 { first_smudges = news.fresh_smudges(@reign) }
   }
 
-  summary = news.waited(reports.size, @reign.stores.minus(start.stores))
+  var bulletin = brief_news(seasons, @reign)
+  bulletin.add(news.waited(seasons.size, @reign.stores.minus(start.stores)))
+  bulletin.above(@view())
+}
 
-  // No word may turn without having been seen damaged. In a whole year, those that were smudged on
-  // the first skipped page have turned. Any later smudge is still on the spring's page.
-  if @reign.copy_number - start.copy_number > damaged_copies { reports.insert(1, first_smudges) }
-  reports.join("") + summary + "\n" + @view()
+// `end` is the reign as the last of these seasons left it.
+fn brief_news(seasons: [WaitedSeason], end: Reign) -> Bulletin {
+  var bulletin = Bulletin()
+  for season in seasons {
+    bulletin.tell_briefly(season.tidings)
+
+    // No word may turn without having been seen damaged. So a skipped page's smudges are told if
+    // they have turned by the end. Any others still show on the last page.
+    have_turned = season.after.copy_number + damaged_copies <= end.copy_number
+    if have_turned { bulletin.add(news.fresh_smudges(season.after)) }
+  }
+
+  bulletin
 }

@@ -7,6 +7,46 @@ import ../scenes { scene }
 import ../stores { Stores }
 import ../vocabulary { Reading, capitalized }
 
+// What there is to tell of a season or an order. `account` is that of the age that it ended, if
+// any.
+pub data Tidings { events: List<Event>, account: Text? }
+
+// The news of a whole reply, which may cover many seasons.
+pub type Bulletin {
+  pub readonly text: Text = "",
+  needs_gap: Bool = false,  // Whether what follows has to be set off by a blank line.
+}
+
+pub fn Bulletin.new() -> Bulletin { Bulletin {} }
+
+pub fn Bulletin.add(edit self, lines: Str) {
+  if lines.is_empty() { return }
+  @text.add(lines)
+  @needs_gap = true
+}
+
+pub fn Bulletin.tell(edit self, tidings: Tidings) {
+  @add(in_full(tidings.events))
+  if tidings.account is some(account) { @add_age(account) }
+}
+
+// Leaves out the scenes and the routine notices.
+pub fn Bulletin.tell_briefly(edit self, tidings: Tidings) {
+  @add(in_brief(tidings.events))
+  if tidings.account is some(account) { @add_age(account) }
+}
+
+// An age brings its own blank lines, above and below.
+fn Bulletin.add_age(edit self, account: Str) {
+  @text.add("\n{account}\n")
+  @needs_gap = false
+}
+
+// The news, followed by the season's page or the ending.
+pub fn Bulletin.above(self, view: Str) -> Text {
+  "{@text}{if @needs_gap { "\n" } else { "" }}{view}"
+}
+
 // How an event is told. `scene_of` is the reading whose scene goes under the headline, and a
 // routine story is left out of the news in brief.
 data Story { headline: Text, scene_of: Reading? = none, is_routine: Bool = false }
@@ -51,8 +91,7 @@ fn story(event: Event) -> Story {
 
 fn quoted(change: Change) -> Text { "\"{change.reading.sentence()}\"" }
 
-// The news of one season, or of one order.
-pub fn in_full(events: [Event]) -> Text {
+fn in_full(events: [Event]) -> Text {
   stories = events.map(event => story(event))
   var out = ""
   for index, told in stories {
@@ -67,7 +106,7 @@ pub fn in_full(events: [Event]) -> Text {
   out
 }
 
-pub fn in_brief(events: [Event]) -> Text {
+fn in_brief(events: [Event]) -> Text {
   var out = ""
   for event in events {
     told = story(event)
