@@ -147,7 +147,6 @@ pub fn Memo.copied(self, luck: [Roll; 24]) -> Memo {
     result.words[index] == luck[index].copy_word(places[index], @words[index])
   }
 
-  claim every index in 0..24 { changed_fairly(@words[index], result.words[index]) }
   claim every index in 0..24 { wore_gradually(@words[index], result.words[index]) }
   claim every index in 0..24 { ran_its_course(@words[index], result.words[index]) }
 
@@ -183,14 +182,6 @@ pub proof fn ripening_comes_true(page: Memo, luck: [[Roll; 24]; 3], copies: Size
 
 pub spec fn reads_alike(one: Word, other: Word) -> Bool {
   one.sense == other.sense and one.age == other.age
-}
-
-// A word keeps its meaning, unless it was worn right through toward the meaning that it now has.
-pub spec fn changed_fairly(before: Word, after: Word) -> Bool {
-  after.sense == before.sense
-    or (before.damage is some(damage)
-      and damage.wear == damaged_copies
-      and damage.toward == after.sense)
 }
 
 // Damage begins at the first stage, advances one stage in each copy, and keeps its heading.

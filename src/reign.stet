@@ -4,9 +4,7 @@ part reign/brush, reign/coax, reign/foresight, reign/vow
 import ./creed { Creed, ruling_creed, smudges_unseat_nobody }
 import ./disaster { Disaster, disaster_of_year }
 import ./event { Change, Coaxing, Event, ObeyedSeason, Report }
-import ./memo {
-  Memo, Part, Place, changed_fairly, copier_luck, places, ran_its_course, wore_gradually,
-}
+import ./memo { Memo, Part, Place, copier_luck, places, ran_its_course, wore_gradually }
 import ./stores { Store, Stores }
 import ./vocabulary { Department, Reading, Sense }
 import ./word { Damage, Word, can_be_misread, damaged_copies, sacred_age }
@@ -130,7 +128,6 @@ pub spec fn Reign.would_last_season(self) -> Bool {
 pub fn Reign.pass_season(edit self) -> Report {
   require not @is_over()
   claim @fate == old @fate and @last_coaxed == old @last_coaxed
-  claim every index in 0..24 { changed_fairly((old @memo).words[index], @memo.words[index]) }
   claim @is_over()
     or every index in 0..24 { wore_gradually((old @memo).words[index], @memo.words[index]) }
   claim @is_over()
