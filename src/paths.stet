@@ -1,4 +1,6 @@
 // The coaxes that are open to the Keeper, and what would come of each.
+part proofs/paths
+
 import ./creed { Creed, creed_at }
 import ./memo { Place, places }
 import ./reign { Prospect, Reign, Turn }
@@ -23,29 +25,4 @@ pub fn openings(reign: Reign) -> List<Opening> {
       .sorted_by(toward => place.spelling(toward))
       .filter_map(toward => opening(reign, place, toward))
   })
-}
-
-// If the Keeper coaxes a word, does nothing more and the Office lasts, the word stands for two more
-// copies and turns in the third, just as its path said. This is only here to be proved.
-pub fn paths_come_true(reign: Reign, place: Place, toward: Sense) -> Bool {
-  require not reign.is_over()
-  claim result
-
-  var eve = reign
-  _ = eve.coax(place, toward) catch _ { return true }
-  path = opening(reign, place, toward) else return false
-  _ = eve.pass_season()
-  if not eve.is_over() { _ = eve.pass_season() }
-  if eve.is_over() { return eve.outcome is :fell(_) }
-
-  var later = copy eve
-  _ = later.pass_season()
-  if later.is_over() { return later.outcome is :fell(_) }
-
-  (was, now) = (eve.memo.reading(place.department), later.memo.reading(place.department))
-  eve.memo.word(place).sense == reign.memo.word(place).sense
-    and later.memo.word(place).sense == toward
-    and path.creed == creed_at(later.memo, place)
-    and path.turn.reading == now
-    and path.turn.change == now.effect().minus(was.effect())
 }

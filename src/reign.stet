@@ -1,5 +1,6 @@
-// The rules of a reign: each season the Office obeys the page, and then the page is copied.
-part reign/brush, reign/coax, reign/foresight, reign/vow
+// The rules of a reign: each season the Office obeys the page, and then the page is copied. What
+// the Keeper can do and foresee between seasons is in the parts.
+part proofs/reign, reign/brush, reign/coax, reign/foresight, reign/vow
 
 import ./creed { Creed, ruling_creed, smudges_unseat_nobody }
 import ./disaster { Disaster, disaster_of_year }
@@ -213,48 +214,4 @@ fn page_events(before: Memo, after: Memo) -> List<Event> {
 fn succession(before: Memo, after: Memo) -> List<Event> {
   ruler = ruling_creed(after)
   if ruler == ruling_creed(before) { [] } else { [:new_ruler(ruler)] }
-}
-
-// Two Keepers who share a fate meet the same disasters, whatever each has done.
-pub proof fn disasters_are_fated(one: Reign, other: Reign) {
-  require one.fate == other.fate and one.copy_number == other.copy_number
-  claim one.disaster_now() == other.disaster_now()
-  claim one.omens() == other.omens()
-}
-
-// They have the same luck at the copier too. If a word is the same on both of their pages, it is
-// the same in both of the next copies, whatever the other words, the stores and the bottles hold.
-// Nothing calls this, which is here to be proved.
-pub fn smudges_are_fated(edit one: Reign, edit other: Reign, index: Int) -> Bool {
-  require one.fate == other.fate and one.copy_number == other.copy_number
-  require not one.is_over() and not other.is_over()
-  require 0 <= index < 24 and one.memo.words[index] == other.memo.words[index]
-  claim result
-
-  _ = one.pass_season()
-  _ = other.pass_season()
-  one.is_over() or other.is_over() or one.memo.words[index] == other.memo.words[index]
-}
-
-// If the Keeper does nothing and the Office lasts, one of the next three copies has a new ruler
-// just when a portent said so, and it is the one that was foretold. This too is only here to be
-// proved.
-pub fn portents_come_true(reign: Reign, copies: Int) -> Bool {
-  require not reign.is_over() and 1 <= copies <= 3
-  claim result
-
-  var eve = reign
-  if copies >= 2 { _ = eve.pass_season() }
-  if copies == 3 and not eve.is_over() { _ = eve.pass_season() }
-  if eve.is_over() { return true }
-
-  var later = copy eve
-  _ = later.pass_season()
-  if later.is_over() { return true }
-
-  proof smudges_unseat_nobody(reign.memo.ripened(copies - 1), eve.memo)
-  proof smudges_unseat_nobody(reign.memo.ripened(copies), later.memo)
-  (outgoing, incoming) = (ruling_creed(eve.memo), ruling_creed(later.memo))
-  portent = reign.portent(copies) else return incoming == outgoing
-  incoming != outgoing and portent.incoming == incoming and portent.outgoing == outgoing
 }
