@@ -9,7 +9,7 @@ import ./scenes { scene }
 import ./stores { Store, Stores }
 import ./vocabulary { Reading, capitalized }
 
-table Era | opening: Str {
+table Era | first_sentence: Str {
   first   | "In the beginning was the Memo, and the Memo was legible."
   second  | "Now those who had seen the original began to take early retirement."
   third   | "There arose a generation of clerks who knew not the Founder."
@@ -67,11 +67,13 @@ pub fn Chronicle.close_age(edit self, reign: Reign) -> Text {
 
   name = namesake.map(place => age_name(reign.memo, place)) else "the Age of Little Note"
 
-  var lines: List<Text> = [era.opening]
+  var lines: List<Text> = [era.first_sentence]
   lines.append(designs(@events))
   candidates = if namesake is some(place) { [place] + errors } else { errors }
   lines.append(@quote(candidates.map(place => reign.memo.reading(place.department))))
-  lines.append(history(@events, reign))
+  lines.append(calamities(@events, reign))
+  if holy_words(@events) is some(line) { lines.push(line) }
+  if brushwork(@events) is some(line) { lines.push(line) }
 
   ruler = if @rulers.is_empty() { @credited } else { dominant(@rulers) }
   if ruler != @credited { lines.push(accession(ruler)) }
@@ -181,28 +183,38 @@ fn designs(events: [Event]) -> List<Text> {
   lines
 }
 
-fn history(events: [Event], reign: Reign) -> List<Text> {
-  var lines = List<Text>(), holy = List<Text>(), defiled = List<Text>(), strokes = 0
+fn holy_words(events: [Event]) -> Text? {
+  holy = events.filter_map(event => {
+    :hallowed(change) = event else return none
+    change.was.upper_ascii()
+  })
+
+  if holy.is_empty() { none } else { "The people took for holy {listed(holy)}." }
+}
+
+// The brush is worth a sentence only if it caused a revolt, or was never used.
+fn brushwork(events: [Event]) -> Text? {
+  var defiled = List<Text>(), is_dry = true
   for event in events {
     match event {
-      :struck(due, cost) => lines.push(calamity(due, cost, reign))
-      :hallowed(change) => holy.push(change.was.upper_ascii())
       :revolt(change) => defiled.push(change.was.upper_ascii())
-      :rescued(_) | :restored(_) | :coaxed(_) => strokes += 1
-      :misread(_) | :new_ruler(_) | :fluid_issued | :vowed(_) => {}
+      :rescued(_) | :restored(_) | :coaxed(_) => is_dry = false
+      :misread(_) | :hallowed(_) | :struck(_, _) | :new_ruler(_) | :fluid_issued | :vowed(_) => {}
     }
   }
 
-  if not holy.is_empty() { lines.push("The people took for holy {listed(holy)}.") }
   if not defiled.is_empty() {
-    lines.push(
-      "The Keeper laid the brush upon {listed(defiled)}, and there was war in the corridors."
-    )
-  } else if strokes == 0 {
-    lines.push("The Keeper's brush lay dry.")
+    return "The Keeper laid the brush upon {listed(defiled)}, and there was war in the corridors."
   }
 
-  lines
+  if is_dry { "The Keeper's brush lay dry." } else { none }
+}
+
+fn calamities(events: [Event], reign: Reign) -> List<Text> {
+  events.filter_map(event => {
+    :struck(due, cost) = event else return none
+    calamity(due, cost, reign)
+  })
 }
 
 // The chronicle counts a disaster as heavy if it costs this much, even if the Office can bear it.

@@ -6,7 +6,9 @@ import ./creed { creed_at }
 import ./disaster { Disaster }
 import ./event { Event, Report }
 import ./memo { Place, places }
-import ./reign { Reign, Remedy, ordinary_season, season_effect, season_of, store_limit }
+import ./reign {
+  Reign, Remedy, bottle_size, dabs_per_year, ordinary_season, season_effect, season_of, store_limit,
+}
 import ./stores { Store }
 import ./word { Word, damaged_copies }
 
@@ -18,8 +20,17 @@ const horizon = 10
 // How much worry a dab has to relieve before it is worth spending.
 const worry_per_dab = 1500
 
+// A store's shortfall is measured from here. It is above the limit so that even a full store is
+// worth something, or the deputy wouldn't mind its being drained. How far above is a matter of
+// tuning.
+const ample_store = store_limit + 50
+
 // This outweighs any worry about stores that are merely low.
 const fear_of_falling = 1_000_000
+
+// With more than this in winter, some of the spring's issue won't fit in the bottle. The deputy
+// doesn't count on the College's extra dab.
+const dabs_that_keep = bottle_size - dabs_per_year
 
 fn omen_for(omens: [Disaster], copy_number: Int) -> Disaster? {
   omens.first_where(omen => omen.copy_number == copy_number)
@@ -43,7 +54,7 @@ fn worry(reign: Reign, omens: [Disaster]) -> Int {
 
   drift = ordinary_season(reign.memo.ripened(foreseen))
   later = stores.plus(drift.times(min(reign.seasons_left() - foreseen, horizon)))
-  fear + Store.all.sum(store => max(store_limit + 50 - later.amount(store), 0).pow(2))
+  fear + Store.all.sum(store => max(ample_store - later.amount(store), 0).pow(2))
 }
 
 // While a vow is in reach, the deputy won't take a word from its creed, or keep one from joining
@@ -126,7 +137,7 @@ fn best_order(reign: Reign, omens: [Disaster]) -> Advice? {
   }
 
   // A rescue can wait until the last moment, unless the fluid is about to dry up in the bottle.
-  has_spare_fluid = season_of(reign.copy_number) is :winter and reign.dabs > 3
+  has_spare_fluid = season_of(reign.copy_number) is :winter and reign.dabs > dabs_that_keep
   price = if has_spare_fluid { 1 } else { worry_per_dab }
   is_safe = looks_safe(reign, omens)
   var best: Advice? = none, least_worry = worry(reign, omens)

@@ -8,7 +8,7 @@ import ./ending { epilogue }
 import ./event { Event, Report }
 import ./manual
 import ./orders { Mending }
-import ./paths { openings }
+import ./paths { coax_paths }
 import ./prose { paragraph }
 import ./reign { Reign, season_of, seasons_per_age }
 import ./screen/answers
@@ -34,7 +34,7 @@ pub fn Game.new(seed: u64) -> Game uses nothing {
 
 pub fn Game.is_over(self) -> Bool { @has_quit or @reign.is_over() }
 
-pub fn Game.opening(self) -> Text uses nothing {
+pub fn Game.first_screen(self) -> Text uses nothing {
   "THE HUNDREDTH COPY (seed {@seed})\n\n{manual.welcome}\n\n{season_page(@reign)}"
 }
 
@@ -58,10 +58,10 @@ pub fn Game.answer(edit self, line: Str) -> Text uses nothing {
     :why(department) => answers.explanation(@reign.memo, department)
     :paths_from(name) => {
       place = @reign.memo.find(name) else return refusals.unknown_word
-      answers.paths(@reign.memo, openings(@reign).filter(path => path.place == place))
+      answers.paths(@reign.memo, coax_paths(@reign).filter(path => path.place == place))
     }
     :paths_to(creed) =>
-      answers.paths(@reign.memo, openings(@reign).filter(path => path.creed == creed))
+      answers.paths(@reign.memo, coax_paths(@reign).filter(path => path.creed == creed))
     :show_memo => season_page(@reign)
     :show_creeds => answers.creeds(@reign)
     :show_omens => answers.omens(@reign)

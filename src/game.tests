@@ -24,7 +24,7 @@ test "whatever is typed, the answer fits a terminal, and looking costs nothing" 
     "memo", "omens", "creeds", "chronicle", "hint", "help", "rescue unicorn", "paths pay",
     "paths wild",
   ]
-  var game = Game(seed), shown = game.opening()
+  var game = Game(seed), shown = game.first_screen()
   for move in moves {
     shown += game.answer(line_for(game, move))
     if game.is_over() { break }
@@ -38,9 +38,9 @@ test "whatever is typed, the answer fits a terminal, and looking costs nothing" 
   expect shown.lines().filter(line => line.size > 79) == []
 }
 
-test "the seed that the opening and the ending give is the one that replays the reign" {
+test "the seed that the first screen and the ending give is the one that replays the reign" {
   var game = Game(7)
-  expect game.opening().starts_with("THE HUNDREDTH COPY (seed 7)\n")
+  expect game.first_screen().starts_with("THE HUNDREDTH COPY (seed 7)\n")
   expect game.answer(each("deputy 100", "next 100")).ends_with("start with --seed 7.\n")
 }
 

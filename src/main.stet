@@ -15,7 +15,7 @@ const fresh_seeds = 1_000_000
 
 fn play(seed: u64) {
   var game = Game(seed), input = io.stdin()
-  io.write_stdout(game.opening())
+  io.write_stdout(game.first_screen())
   while not game.is_over() {
     // A terminal echoes the player's line. A pipe doesn't, so there the prompt is left out.
     io.write_stdout(if Terminal.is_terminal(:input) { "\n> " } else { "\n" })

@@ -9,7 +9,7 @@ pub fn paths_come_true(reign: Reign, place: Place, toward: Sense) -> Bool {
 
   var eve = reign
   _ = eve.coax(place, toward) catch _ { return true }
-  path = opening(reign, place, toward) else return false
+  path = coax_path(reign, place, toward) else return false
   _ = eve.pass_season()
   if not eve.is_over() { _ = eve.pass_season() }
   if eve.is_over() { return eve.outcome is :fell(_) }

@@ -324,7 +324,7 @@ test "on any seed, each reply to Enter foretells just the turns and sacred words
 ) {
   set_time_limit(120s)
   var game = Game(seed)
-  var shown = game.opening()
+  var shown = game.first_screen()
   while not game.is_over() {
     _ = check_warnings(game.reign, shown)
     _ = check_hallowings(game.reign, shown)

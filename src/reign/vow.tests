@@ -13,7 +13,7 @@ type Delay = Int where 0 <= it <= 30
 
 test "a vow is free, shows just above the fluid, and can be made only once" {
   var game = Game(3)
-  expect game.opening().contains(
+  expect game.first_screen().contains(
     "for the rest.\nFor a harder reign, look at 'creeds' and then type 'vow CREED'.\n\n== COPY 1 "
   )
   expect game.answer("vow dragons")

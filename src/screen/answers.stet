@@ -4,7 +4,7 @@ import ../creed { Creed, creed_at, ruling_creed, words_to_rule }
 import ../deputy { Advice }
 import ../disaster { hazard_of }
 import ../memo { Memo, Part, Place, places }
-import ../paths { Opening }
+import ../paths { CoaxPath }
 import ../prose { paragraph }
 import ../reign { Reign }
 import ../scenes { scene }
@@ -37,11 +37,11 @@ pub fn omens(reign: Reign) -> Text {
   if out.is_empty() { "The auguries are quiet.\n" } else { out }
 }
 
-pub fn paths(page: Memo, openings: [Opening]) -> Text {
-  if openings.is_empty() { return "There is no such path now.\n" }
+pub fn paths(page: Memo, open_paths: [CoaxPath]) -> Text {
+  if open_paths.is_empty() { return "There is no such path now.\n" }
 
   var out = row("Words that you could coax:", store => store.name)
-  for path in openings {
+  for path in open_paths {
     owner = (path.creed?.title else "the Founder").trim_prefix("the ")
     out += turn_row(owner.pad_end(7), page.spelling(path.place), path.turn)
   }

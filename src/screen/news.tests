@@ -100,7 +100,7 @@ test "whatever is typed, no word turns unless its damage was printed since it wa
   moves: List<Move>,
 ) {
   set_time_limit(120s)
-  var game = Game(seed), shown = game.opening()
+  var game = Game(seed), shown = game.first_screen()
   for move in moves + [:delegate(12)] {
     if not game.is_over() { shown += game.answer(line_for(game, move)) }
   }
