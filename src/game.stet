@@ -87,6 +87,8 @@ fn Game.record(edit self, report: Report) -> Tidings {
   Tidings { events: report.events, account }
 }
 
+// The game after one press of Enter. Only claims use this, since they can't pass a season
+// themselves.
 fn after_enter(game: Game) -> Game? {
   if game.reign.is_over() { return none }
   var later = game

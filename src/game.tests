@@ -1,6 +1,7 @@
-// These tests type orders at a game, and check both its answers and the reign behind them.
-import ./helpers/playing { left_alone, positions }
-import ./helpers/typing { Move, follow_hints, game_after, hinted_order, line_for, play, play_until }
+// The sitting as a whole: its seed, and how each line finds its answer. What an order does is
+// tested beside the code that does it.
+import ./helpers/playing { positions }
+import ./helpers/typing { Move, line_for }
 
 // A game that begins in this position, with nothing in its chronicle.
 pub fn game_at(reign: Reign) -> Game { Game { seed: 0, reign, chronicle: Chronicle() } }

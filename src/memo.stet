@@ -2,7 +2,7 @@
 import random
 import ./stores { Store, Stores }
 import ./vocabulary { Department, Reading, Sense }
-import ./word { Word, blotted, can_be_misread, damaged_copies, ripens_to, Damage }
+import ./word { Word, blotted, can_be_misread, ripens_to, Damage }
 
 pub type Part = verb | noun
 

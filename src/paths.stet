@@ -4,7 +4,7 @@ part proofs/paths
 import ./creed { Creed, creed_at }
 import ./memo { Place, places }
 import ./reign { Prospect, Reign, Turn }
-import ./vocabulary { Reading, Sense }
+import ./vocabulary { Sense }
 import ./word { damaged_copies }
 
 // `creed` is the look-alike's, and is none for the Founder's word. `turn` is what the word's

@@ -1,6 +1,6 @@
+// The passing of seasons. The helpers also serve the tests of this module's parts, and of others.
 import ./ending { epilogue }
 import ./helpers/pages { payee, with_errors }
-import ./word { Damage }
 
 fn reign_with(payee_word: Word) -> Reign {
   Reign { fate: 1, memo: Memo {}.with_word(payee, payee_word) }

@@ -2,7 +2,7 @@
 import ../creed { ruling_creed }
 import ../memo { places }
 import ../prose { in_dabs, listed, paragraph }
-import ../reign { Portent, Reign, Vow, last_copy, season_of, seasons_vowed, upkeep, year_of }
+import ../reign { Reign, last_copy, season_of, seasons_vowed, upkeep, year_of }
 import ../stores { Stores }
 import ../vocabulary { Department, capitalized }
 import ./rows { change_row, label_width, row, turn_row }
@@ -34,14 +34,14 @@ pub fn season_page(reign: Reign) -> Text {
   out + vow_line(reign) + "Correction fluid: {in_dabs(reign.dabs)}.\n"
 }
 
-fn vow_line(reign: Reign) -> Text {
-  vow = reign.vow else return ""
-  tally = "Vow: {vow.creed.title} has ruled {vow.seasons} of {seasons_vowed} seasons"
-  match vow.progress(reign.seasons_left()) {
-    :in_reach(to_spare) => "{tally}, with {to_spare} to spare.\n"
-    :too_late => "{tally}. It is too late.\n"
-    :fulfilled => "{tally}. Now endure.\n"
+fn warnings(reign: Reign) -> Text {
+  var rows = ""
+  for warning in reign.warnings() {
+    names = warning.turning.map(place => reign.memo.spelling(place))
+    rows += turn_row(how_soon(warning.copies), names.join(", "), warning.turn)
   }
+
+  if rows.is_empty() { "" } else { "\nWords that will turn unless you rescue them:\n" + rows }
 }
 
 fn looming(reign: Reign) -> Text {
@@ -87,17 +87,17 @@ fn how_soon(copies: Int) -> Text {
   if copies == 1 { "next" } else { "in {copies}" }
 }
 
+fn vow_line(reign: Reign) -> Text {
+  vow = reign.vow else return ""
+  tally = "Vow: {vow.creed.title} has ruled {vow.seasons} of {seasons_vowed} seasons"
+  match vow.progress(reign.seasons_left()) {
+    :in_reach(to_spare) => "{tally}, with {to_spare} to spare.\n"
+    :too_late => "{tally}. It is too late.\n"
+    :fulfilled => "{tally}. Now endure.\n"
+  }
+}
+
 // Where things stand after the Keeper has used the brush.
 pub fn outlook(reign: Reign) -> Text {
   "This season: {reign.forecast().describe()}. Fluid left: {in_dabs(reign.dabs)}.\n"
-}
-
-fn warnings(reign: Reign) -> Text {
-  var rows = ""
-  for warning in reign.warnings() {
-    names = warning.turning.map(place => reign.memo.spelling(place))
-    rows += turn_row(how_soon(warning.copies), names.join(", "), warning.turn)
-  }
-
-  if rows.is_empty() { "" } else { "\nWords that will turn unless you rescue them:\n" + rows }
 }
