@@ -8,8 +8,11 @@ pub fn Reign.foresight(self) -> Int { min(damaged_copies, last_copy - @copy_numb
 // The page just before and just after a copy that is still to be made.
 pub data Prospect { eve: Memo, later: Memo }
 
-pub fn Prospect.new(page: Memo, copies: Int) -> Prospect {
-  Prospect { eve: page.ripened(copies - 1), later: page.ripened(copies) }
+// It is inline so that `paths`, which asks for three copies many times over, has its loops
+// unrolled.
+pub inline fn Prospect.new(page: Memo, copies: Int) -> Prospect {
+  eve = page.ripened(copies - 1)
+  Prospect { eve, later: eve.ripened(1) }
 }
 
 fn Prospect.has_turn_at(self, place: Place) -> Bool {
