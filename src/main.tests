@@ -15,6 +15,14 @@ test "a sitting shows the page, answers each line, and ends with its input" with
   })
 }
 
+test "nothing is answered after 'quit'" with scenarios {
+  with_game(() => {
+    result = run_command("--seed 1", input: "quit\nmemo\n")
+    expect result.exit_code == 0
+    expect result.stdout.ends_with("dabs.\n\nYou lay down the brush at copy 1. The seed was 1.\n")
+  })
+}
+
 test "the same seed and orders give the same reign, and another seed doesn't" with scenarios {
   with_game(() => {
     first = run_command("--seed 7", input: "next 30\n").stdout
@@ -26,6 +34,7 @@ test "the same seed and orders give the same reign, and another seed doesn't" wi
 test "the seed is optional, and has to be a number" with scenarios {
   with_game(() => {
     expect run_command("").stdout.starts_with("THE HUNDREDTH COPY (seed ")
-    expect run_command("--seed stag").exit_code == 2
+    refused = run_command("--seed stag")
+    expect refused.exit_code == 2 and refused.stdout == "" and refused.stderr.contains("integer")
   })
 }

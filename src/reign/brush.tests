@@ -104,6 +104,29 @@ test "a revolt is called fatal at a loyalty of 40, and not at 41" {
   expect warning.contains("will end your reign") == (loyalty == 40)
 }
 
+test "a revolt that is fatal at once closes the age, and the ending follows" {
+  var game = game_after(15, "next 40")
+  expect game.answer("restore slay").lines() == [
+    "'slay' is sacred. To restore it means revolt: loyalty -40, which will end your",
+    "reign. If you are sure, type 'restore slay anyway'.",
+  ]
+  expect game.answer("restore slay anyway").starts_with("""
+    You paint out 'SLAY': "Pay the stars." REVOLT! Desks are piled across the
+    stairs, and your effigy is laminated. Loyalty -40.
+    No creed now rules the Office.
+
+      THE FIFTH AGE, CALLED THE AGE OF LITTLE NOTE
+      | In those days the margins darkened, and it was thought they had always
+      | been so. The Keeper laid the brush upon SLAY, and there was war in the
+      | corridors.
+
+    THE OFFICE HAS FALLEN, for want of loyalty.
+
+    One morning nobody read the Memo. They walked out by every door, and it turned
+    out that they always could have. So ended the Gilded Bureaucracy of the Dame.
+    """)
+}
+
 test "the warning of a revolt says that it will end the reign just when it will" {
   set_time_limit(120s)
   var was_fatal = Set<Bool>()
