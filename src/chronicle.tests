@@ -77,6 +77,17 @@ test "words make the names of ages" {
   expect age_name(page, places[2]) == "the Age of the Great Sharing"
 }
 
+test "an age's name and holy words take in the copy that its last season makes" {
+  var turning = game_after(0, "next 9")
+  first = turning.answer("")
+  expect first.contains("'keep' has turned") and first.contains("THE AGE OF THE GREAT STEEPING")
+
+  var hallowing = game_after(0, "deputy 19")
+  second = without_margin(hallowing.answer(""))
+  expect second.contains("Nobody now doubts 'DREAD'")
+  expect second.contains("The people took for holy STAKE and DREAD.")
+}
+
 test "an age is never named for an error that was put right" {
   change = Change { place: places[1], was: "staff", reading: Memo {}.reading(:payroll) }
   var chronicle = Chronicle()
