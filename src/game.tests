@@ -1,10 +1,23 @@
 // The sitting as a whole: its seed, and how each line finds its answer. What an order does is
 // tested beside the code that does it.
 import ./helpers/playing { positions }
+import ./helpers/screens { between, lines_starting }
 import ./helpers/typing { Move, game_after, line_for, play }
 
 // A game that begins in this position, with nothing in its chronicle.
 pub fn game_at(reign: Reign) -> Game { Game { seed: 0, reign, chronicle: Chronicle() } }
+
+const readme: [u8] = embed "../README.md"
+
+test "the example in README.md runs as shown" {
+  text = readme.utf8_lossy()
+  expect text.contains("Start `tmp/main --seed 1`.")
+  example = between(text, "```\n", "```") else panic("no example")
+
+  var game = Game(1)
+  turns = lines_starting(example, "> ").map(line => "{line}\n{game.answer(line[2..])}")
+  expect turns.join("\n") == example
+}
 
 test "'memo', 'omens', 'creeds' and 'why' show the reign that is being played" {
   for reign in positions(reigns: 1) {
