@@ -45,21 +45,19 @@ None.
     an age in which no season was obeyed.
 
 ## Other rules that a player will notice
-The game's `help` gives the prices and limits. These are the rest.
+README.md and the game's `help` give the orders, prices and limits. These are the rest.
 - Only a sentence's verb and noun wear. A word turns only into one that fits its legible letters.
 - A reading's effect is its verb's own effect, plus its noun's worth times 2, 1 or -1, as the verb
   cherishes, uses or spurns it.
 - A warning's figures are what that turn will change in its sentence's effect, after any turn that
-  is due before it. They cover only that sentence, and leave out what the turn does to creeds and
-  disasters. Two words of a sentence that turn at once share a row, and damage that is too late to
-  turn by copy 100 has none.
+  is due before it. They leave out what the turn does to creeds and disasters. Two words of a
+  sentence that turn at once share a row, and damage that is too late to turn by copy 100 has none.
 - When both words of a sentence turn at once, the news has both headlines, and tells the scene once,
   under the second.
 - The first copy is the founding memo. The hundredth is obeyed for its season too, and can be fatal.
 - A sacred word can still wear into another, even the Founder's. That causes no revolt.
-- Restoring a sacred word has to be confirmed with `anyway`.
-- The creed with the most sacred words rules if it has three, and a tie goes to the older words,
-  by the sum of their ages, and then to the creed that `creeds` lists first.
+- Between creeds with as many sacred words, the rule goes to the older words, by the sum of their
+  ages, and then to the creed that `creeds` lists first.
 - The season's screen has a portent for each of the next three copies whose ruler will differ from
   that of the copy before, soonest first. Having no ruler counts, and nothing is foretold beyond
   copy 100. Portents come after the omens and before "Soon to be sacred".
@@ -71,27 +69,27 @@ The game's `help` gives the prices and limits. These are the rest.
   comes four times, and grows with the years. The page can ward one off, but never profit by it.
 - `next N` and `deputy N` don't stop for warnings. They print the new smudges of each page that they
   skip. The deputy will cause a revolt if it pays.
-- `wait` passes the seasons until the next spring's copy is made, or the reign ends. It never uses
-  the brush, and is refused if anything follows it.
+- `wait` stops once the next spring's copy is made, or the reign ends. It is refused if anything
+  follows it.
 - Its report has the headlines of disasters, turned words, newly sacred words and changes of ruler,
   and any age that ends, in the words and the order of `next`. It has no scenes under the headlines,
   and no notice of fluid. It has no smudges either, except that a `wait` from one spring's copy to
   the next keeps summer's "Smudged in copy N" line, as those words have turned by then.
 - The report's last line leaves out a store that ends as it began, and says "no change" if all do.
-- An age is ten seasons. A fall ends the age early, and sets the last copy beside the first.
+- A fall ends its age early.
 - An age's name and holy words take in the copy that its last season makes.
 - The ending names the civilization by the last page, whoever the last age belonged to.
 - The chronicle gives a disaster its heavy wording if it cost 20 or more, or if it cost anything and
   the store that it strikes ran out in that same season, whichever store the ending names.
-- A vow is free, and never touches the stores. It can be made once a reign, up to copy 31, and a
-  second one is refused as a second even after that. No seed is promised to let a vow be kept.
+- A vow is free, and never touches the stores. It can be made once a reign, and a second one is
+  refused as a second even after copy 31.
 - The vow's line stands just above "Correction fluid". "To spare" is the seasons left, including
   this one, less those still needed. Below 0 it is too late, and from 70 it says "Now endure".
   Either ending says whether the vow was kept or broken.
 - While a vow has seasons to spare, even 0, the deputy and `hint` never restore a word of its creed,
   sacred or not, and neither rescue nor restore a word from outside it that is wearing toward it,
   even in a fatal season. They may rescue a rival creed's word, even if that loses my vow. They
-  never vow or coax. My own brush isn't bound.
+  never vow or coax.
 - A coax gives a word the first stage of damage at once, toward any look-alike that the copier could
   choose, even the Founder's word. The word keeps its age, and is then like any other smudged word,
   so its turn is never a revolt. Rescuing it doesn't give the age's coax back.
