@@ -11,8 +11,7 @@ pub data Prospect { eve: Memo, later: Memo }
 // It is inline so that `paths`, which asks for three copies many times over, has its loops
 // unrolled.
 pub inline fn Prospect.new(page: Memo, copies: Int) -> Prospect {
-  eve = page.ripened(copies - 1)
-  Prospect { eve, later: eve.ripened(1) }
+  Prospect { eve: page.ripened(copies - 1), later: page.ripened(copies) }
 }
 
 fn Prospect.has_turn_at(self, place: Place) -> Bool {
