@@ -121,8 +121,9 @@ proof fn order_is_as_it_looks(reign: Reign, given: Advice) {
 
   looks_are_true(reign)
   if reign.after_brush(given.remedy, given.place) is some(mended) {
-    // The same goes for the mended reign, whose omens the brush hasn't changed.
     looks_are_true(mended)
+
+    // The mended reign is judged by the same omens, since the brush doesn't change them.
     prove mended.omens() == reign.omens()
     prove reign.without_fate().after_brush(given.remedy, given.place) == mended.without_fate()
   }
